@@ -1,0 +1,36 @@
+// What a keeper records about its run. Both records are written once, and never change.
+import json { Json }
+
+pub type Pid = Int where it > 0
+
+// Linux reuses a pid, but not with the same start time, which counts ticks from the boot.
+pub data ProcessId { pid: Pid, start_time: Int }
+
+// Where a ProcessId means something. Each boot counts pids and ticks afresh, and each container has
+// its own pids, so a container is told by when its process 1 started. That's none if /proc hides
+// it.
+pub data Scope { boot_id: Text, init_start_time: Int? }
+
+// Written before the job is allowed to begin.
+pub data Receipt {
+  command: List<Text>,
+  working_folder: Text,
+  started: Moment,
+  scope: Scope,
+  keeper: ProcessId,
+  job: ProcessId,
+}
+
+pub type Exit = code(Int) | signal(Int)
+
+// Written once the job has exited and its spooled output is durable.
+pub data Ending {
+  exit: Exit,
+  ended: Moment,
+  was_canceled: Bool,
+  output_bytes: Size,
+  is_output_complete: Bool,
+}
+
+pub Receipt is Json { is_saved = true }
+pub Ending is Json { is_saved = true }
