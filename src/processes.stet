@@ -1,0 +1,80 @@
+// The machine's processes, as /proc shows them.
+import io
+import unix
+import ./records { Pid, ProcessId, Scope }
+
+// A process as it was at one moment. One that has exited is seen until its parent collects it.
+pub data Sighting { id: ProcessId, parent: Int, session: Int, has_exited: Bool }
+
+pub port Processes {
+  boot_id() -> Text fails io.Error
+
+  // Returns none if no process has this pid, or if it's another user's and /proc hides it.
+  look(pid: Pid) -> Sighting? fails io.Error
+}
+
+default Processes = Linux {}
+
+pub fn current_scope() -> Scope {
+  Scope { boot_id: Processes.boot_id(), init_start_time: Processes.look(1)?.id.start_time }
+}
+
+// Returns none once that process has gone, even if another has its pid now.
+pub fn find(id: ProcessId) -> Sighting? {
+  claim if succeeds and result is some(found) { found.id == id }
+
+  seen = try Processes.look(id.pid)
+  if seen.id == id { seen } else { none }
+}
+
+pub fn is_alive(id: ProcessId) -> Bool { find(id) is some(seen) and not seen.has_exited }
+
+pub data Linux {}
+
+pub Linux is Processes {
+  fn boot_id(self) -> Text fails io.Error {
+    read_proc_file("/proc/sys/kernel/random/boot_id").trim().utf8_lossy()
+  }
+
+  fn look(self, pid: Pid) -> Sighting? fails io.Error {
+    path: Path = "/proc/{pid}/stat"
+    stat = read_proc_file(path) catch e {
+      // A process that ends between the open and the read gives an error of no particular kind.
+      if e.reason is :missing | :denied or not io.exists(path) { return none }
+      fail e
+    }
+
+    parse_stat(stat) else fail io.error(path, :invalid)
+  }
+}
+
+// These files are one short line. Unlike `io.read`, this isn't a wait, so a cancel can't fail it.
+fn read_proc_file(path: Path) -> List<u8> {
+  file = io.open(path)
+  var line = List.filled(4096, u8(0))
+  match Disk.read_at(file.handle, 0, edit line) {
+    :ok(size) => line.truncate(size)
+    :failed(reason) => fail file.error(reason)
+  }
+
+  line
+}
+
+// Reads a line of /proc/PID/stat. The name in it is the process's own choice, and may hold spaces
+// and parentheses, so fields are counted from the last parenthesis.
+fn parse_stat(stat: [u8]) -> Sighting? {
+  (before, after_name) = stat.cut_last(')')
+  fields = (try after_name).words().list()
+  [state, parent, _, session, ..] = fields else return none
+  thread_count = try (try fields.get(17)).to_int()
+  start_time = try (try fields.get(19)).to_int()
+  pid = try Pid.of(try before.cut(' ').0.to_int())
+
+  Sighting {
+    id: ProcessId { pid, start_time },
+    parent: try parent.to_int(),
+    session: try session.to_int(),
+    // A process whose first thread has ended shows as a zombie while its other threads work on.
+    has_exited: (state == "Z" or state == "X") and thread_count <= 1,
+  }
+}
