@@ -14,7 +14,6 @@ pub data Scope { boot_id: Text, init_start_time: Int? }
 // Written before the job is allowed to begin.
 pub data Receipt {
   command: List<Text>,
-  working_folder: Text,
   started: Moment,
   scope: Scope,
   keeper: ProcessId,

@@ -1,0 +1,47 @@
+// Puts a run's state into words. The first word of a report is the state's name, for scripts.
+import printf
+import shlex
+import unix
+import ./records { Ending, Exit, Receipt }
+import ./states { State }
+
+pub fn headline(state: State) -> Text {
+  match state {
+    :running => "running: its keeper is alive, and has recorded no ending yet"
+    :finished(ending) => "finished: {outcome(ending)}"
+    :orphaned =>
+      "orphaned: the job is alive, but its keeper has died, so no ending will be recorded"
+    :abandoned => "abandoned: the keeper and the job have gone, and no ending was recorded"
+    :lost => "lost: it was started in another boot, and no ending was recorded"
+    :unreachable => "unreachable: the keeper has died, and the job was started in another container"
+  }
+}
+
+fn outcome(ending: Ending) -> Text {
+  if states.is_success(ending) { return "succeeded" }
+  verdict = if ending.was_canceled { "canceled" } else { "failed" }
+  loss = if ending.is_output_complete { "" } else { ", and the end of its output may be missing" }
+  "{verdict}, the job {exit_phrase(ending.exit)}{loss}"
+}
+
+fn exit_phrase(exit: Exit) -> Text {
+  match exit {
+    :code(code) => "exited with code {code}"
+    :signal(number) => {
+      kind = unix.SignalKind.of_number(number) else return "was killed by signal {number}"
+      "was killed by signal {number} (SIG{kind.name.upper_ascii()})"
+    }
+  }
+}
+
+pub fn details(receipt: Receipt, state: State, spooled_bytes: Size) -> List<Text> {
+  var lines: List<Text> = [
+    "command: {shlex.join(receipt.command)}",
+    "pids:    job {receipt.job.pid}, keeper {receipt.keeper.pid}",
+    "started: {receipt.started}",
+  ]
+
+  if state is :finished(ending) { lines.push("ended:   {ending.ended}") }
+  lines.push("output:  {spooled_bytes.with_noun("byte", "bytes")}")
+  lines.map(line => printf.replace_control_chars(line))
+}

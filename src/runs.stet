@@ -1,0 +1,60 @@
+// A run folder. Its files are reached through the open folder and never by path, so a run that's
+// removed and started again under the same name can't be mixed up with the old one.
+import error
+import io
+import json { Json }
+import ./processes
+import ./records { Ending, Receipt }
+import ./states { Evidence, State }
+
+pub const receipt_file = "receipt.json"
+pub const ending_file = "ending.json"
+pub const spool_file = "output"
+pub const lock_file = "keeper.lock"
+
+pub type Run { pub readonly folder: io.Folder, pub readonly receipt: Receipt }
+
+pub fn Run.open(path: Path) -> Run {
+  folder = io.Folder.open_to_edit(path)
+  receipt = read_record<Receipt>(folder, receipt_file)
+    else fail error.other("{path} has no receipt, so no job has been started there")
+  Run { folder, receipt }
+}
+
+pub fn Run.state(self) -> State {
+  // The keeper writes the ending before it lets go of the lock. So the lock has to be tried first,
+  // or a run that finished between the two looks would seem to have been abandoned.
+  claim before Run.ending(_) { Run.is_locked called }
+  claim if succeeds and result is :finished(ending) { last Run.ending returned some(ending) }
+
+  is_locked = @is_locked()
+  states.judge(Evidence {
+    ending: @ending(),
+    is_locked,
+    started_in: @receipt.scope,
+    seen_from: processes.current_scope(),
+    has_matching_process: processes.is_alive(@receipt.job),
+  })
+}
+
+pub fn Run.ending(self) -> Ending? { read_record<Ending>(@folder, ending_file) }
+
+// The keeper takes the lock before it writes the receipt, and the system releases it however the
+// keeper ends. Those who only look share it, so they never take each other for a keeper.
+fn Run.is_locked(self) -> Bool {
+  @folder.open(lock_file).lock(0s, shared: true) catch io.Error { reason: :busy, .. } {
+    return true
+  }
+
+  false
+}
+
+pub fn Run.spooled_bytes(self) -> Size { @folder.open(spool_file).size() }
+
+// Returns none only if the file is missing.
+fn read_record<T: Json + Owned>(folder: io.Folder, name: Str) -> T? {
+  contents = folder.read(name) catch io.Error { reason: :missing, .. } { return none }
+  json.decode_saved<T>(contents) catch e {
+    fail error.other("{folder.name_of(name)} is damaged: {e}")
+  }
+}
