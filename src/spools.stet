@@ -1,0 +1,85 @@
+// Copies a job's output from its pipe to a file. The file is always the beginning of that output:
+// it may stop early, but it never skips anything.
+import io
+import net
+import tasks
+
+const chunk_bytes = 64 << 10  // as much as a pipe holds
+const sync_interval = 1s
+const full_disk_pause = 1s
+
+pub type Spool {
+  file: io.File,
+  size: Size = 0,
+  pub readonly synced_size: Size = 0,
+  pub readonly has_lost_output: Bool = false,
+}
+
+// `file` has to be new and empty.
+pub fn Spool.new(take file: io.File) -> Spool { Spool { file } }
+
+// Returns when every writer has closed the pipe, or when this task is canceled.
+pub fn Spool.fill_from(edit self, pipe: net.ConnId) {
+  var chunk = List<u8>(), last_sync = Clock.monotonic()
+  loop {
+    chunk.clear()
+    patience = if @needs_sync() { sync_interval } else { forever }
+    match tasks.limit_waits(patience, () => Net.read(pipe, edit chunk, chunk_bytes)) {
+      :ok(_) => @add(chunk)
+      :closed => break
+      :timed_out | :canceled if not tasks.is_canceled() => {}
+      :timed_out | :canceled | :malformed => {
+        @sync()
+        return @give_up("the pipe wasn't read to its end")
+      }
+    }
+
+    if Clock.monotonic() - last_sync >= sync_interval {
+      @sync()
+      last_sync = Clock.monotonic()
+    }
+  }
+
+  @sync()
+}
+
+// After a loss, output is still read and thrown away, so that the job can finish its work.
+fn Spool.add(edit self, chunk: [u8]) {
+  // Each write begins where the last one ended, and none follows a chunk that was dropped.
+  claim before io.File.write_at(_, at, bytes) {
+    at == old @size and bytes == chunk and not old @has_lost_output
+  }
+
+  claim @has_lost_output or @size == old @size + chunk.size
+  claim if old @has_lost_output { @has_lost_output }
+
+  if @has_lost_output { return }
+  retry_while_full(() => @file.write_at(@size, chunk)) catch e { return @give_up("{e}") }
+  @size += chunk.size
+}
+
+fn Spool.needs_sync(self) -> Bool { @synced_size < @size and not @has_lost_output }
+
+fn Spool.sync(edit self) {
+  if not @needs_sync() { return }
+  tasks.uncanceled(forever, () => @file.sync()) catch e { return @give_up("{e}") }
+  @synced_size = @size
+}
+
+fn Spool.give_up(edit self, reason: LogLine) {
+  Log.line("the rest of the output is lost: {reason}")
+  @has_lost_output = true
+}
+
+// Waits for someone to make room, unless this task is canceled. Meanwhile the job's pipe fills up,
+// which holds the job back without losing anything.
+pub fn retry_while_full(write: fn() fails io.Error) fails io.Error {
+  loop {
+    write() catch e {
+      if e.reason is :full and tasks.sleep(full_disk_pause) is :woke { continue }
+      fail e
+    }
+
+    return
+  }
+}

@@ -1,0 +1,63 @@
+import exec { FakeExec, FakeStreams, Script, ScriptStep, Scripts }
+import system { FakeDisk, FakeLog }
+
+with Fs, Disk, FileInfo, FileControl = FakeDisk.new(),
+  Exec, Scripts = FakeExec.new(),
+  Net = FakeStreams.new(),
+  Log = FakeLog.new()
+
+// The job prints "one " at once, "two " after a minute, and "three" after two.
+fn spool_job() -> Spool {
+  steps: List<ScriptStep> = [
+    :stdout("one "),
+    :sleep(1m),
+    :stdout("two "),
+    :sleep(1m),
+    :stdout("three"),
+  ]
+  Exec.register("job", Script { steps })
+  :started(job) = exec.start("job", exec.Start { output: :pipe }) else panic("it has a script")
+  var spool = Spool.new(io.open_to_write("output") catch e { panic("{e}") })
+  spool.fill_from(Exec.stream(job, :output) else panic("it's a pipe"))
+  spool
+}
+
+fn after(time: Duration, step: fn()) {
+  _ = tasks.sleep(time)
+  step()
+}
+
+test "all of the output is durable at the end" {
+  spool = spool_job()
+  Disk.restart(each(0..10))
+  expect Fs.files["output"] == "one two three"
+  expect spool.synced_size == 13 and not spool.has_lost_output
+}
+
+test "output is durable soon after the job falls silent" {
+  _ = tasks.cancel_when(() => spool_job(), () => after(2s, () => Disk.restart(each(0..10))))
+  expect Fs.files["output"] == "one "
+}
+
+test "a disk that's full for an hour loses nothing" {
+  (spool, _) = tasks.all(
+    () => spool_job(),
+    () => {
+      after(30s, () => { Fs.free_bytes = 2 })
+      after(1h, () => { Fs.free_bytes = 1 << 20 })
+    },
+  )
+
+  expect Fs.files["output"] == "one two three" and not spool.has_lost_output
+}
+
+test "after a failed write, later output is dropped, so that there's no gap" {
+  (spool, _) =
+    tasks.all(() => spool_job(), () => after(30s, () => Disk.write_at.answer_next(:failed(:other))))
+  expect Fs.files["output"] == "one " and spool.has_lost_output
+}
+
+test "a spool that's stopped early knows that it's incomplete" {
+  spool = tasks.cancel_when(() => spool_job(), () => after(90s, () => {}))
+  expect Fs.files["output"] == "one two " and spool.has_lost_output
+}
