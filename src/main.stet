@@ -1,13 +1,18 @@
 // later: starts a long command now, and collects its output and its ending in a later session.
 import cli
+import error
 import io
+import ./keeper
 import ./reports
 import ./runs { Run }
 import ./states
 
 // Starts a long command now, and collects its output and its ending later. RUN is a run's folder.
 type Action =
-  | status(run: cli.File)  // say what state the run is in
+  | start(run: cli.File, command: cli.Rest)  // make the folder RUN, and start COMMAND, detached
+  | status(run: cli.File)                    // say what state the run is in
+  | keep(run: cli.File, command: cli.Rest)   // (internal) be a run's keeper
+  | gate(run: cli.File, command: cli.Rest)   // (internal) become a run's job
 
 Action is cli.Cli
 
@@ -25,10 +30,23 @@ fn show_status(run: Run) -> u8 {
   state.exit_code()
 }
 
+// The command may follow a `--`.
+fn command_words(rest: cli.Rest) -> keeper.Words {
+  var words = rest.texts()
+  if words.first() == "--" { words.remove(0) }
+  keeper.Words.of(words)
+    else fail error.other("a command is needed, as in `later start RUN make all`")
+}
+
 fn perform(action: Action) -> u8 {
   match action {
-    :status(run) => show_status(Run.open(run.path()))
+    :start(run, command) => keeper.launch(run.path(), command_words(command))
+    :status(run) => return show_status(Run.open(run.path()))
+    :keep(run, command) => keeper.keep(run.path(), command_words(command))
+    :gate(_, command) => return keeper.gate(command_words(command))
   }
+
+  0
 }
 
 pub fn main() -> u8 {

@@ -1,4 +1,5 @@
 // The machine's processes, as /proc shows them.
+import error
 import io
 import unix
 import ./records { Pid, ProcessId, Scope }
@@ -17,6 +18,12 @@ default Processes = Linux {}
 
 pub fn current_scope() -> Scope {
   Scope { boot_id: Processes.boot_id(), init_start_time: Processes.look(1)?.id.start_time }
+}
+
+// Only for this process, or a child that it hasn't collected, whose pid can't have been reused.
+pub fn identify(pid: Int) -> ProcessId {
+  seen = Processes.look(pid) else fail error.other("/proc doesn't show process {pid}")
+  seen.id
 }
 
 // Returns none once that process has gone, even if another has its pid now.

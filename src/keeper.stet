@@ -1,0 +1,139 @@
+// The three processes that start a run. Each is a copy of this program.
+//
+// - The launcher makes the run folder, starts the keeper in a session of its own, and exits.
+// - The keeper holds the lock, writes the receipt, spools the output and writes the ending.
+// - The gate is the keeper's child. It waits until the receipt has its pid and start time, and then
+//   becomes the job, which keeps both. So no job ever runs unrecorded, even if the keeper is
+//   killed.
+import error
+import exec
+import file_details
+import io
+import json
+import net
+import system
+import unix
+import ./processes
+import ./records { Ending, Exit, Receipt }
+import ./runs
+import ./spools { Spool }
+
+// A program and its arguments.
+pub type Words = List<Text> where it.size > 0
+
+// The keeper sends this to the gate, and then to the launcher, once the receipt is durable.
+const go_ahead = "go\n"
+
+// Returns once the job has been let through the gate.
+pub fn launch(run: Path, command: Words) {
+  exec.check_exists(job_command(command)) catch e { fail cannot_run(command, e) }
+
+  // Of several launchers, only one can make the folder.
+  file_details.make_folder(run, 0o700)
+  log: Path = "{run}/keeper.log"
+  keeper = start_copy("keep", run, command, input: :discard, errors: :file(log, :append))
+  answer = stream(keeper, :output).next() else []
+  if answer != go_ahead {
+    reason = io.read_text(log)
+    fail error.other("the keeper stopped, so see `later status`. Its log says: {reason.trim()}")
+  }
+}
+
+pub fn keep(run: Path, command: Words) {
+  claim before open_gate(_) { save_receipt returned _ }
+  claim before save_ending(_, _) { Spool.fill_from returned _ and collect returned _ }
+
+  folder = io.Folder.open_to_edit(run)
+  lock = folder.create_new(runs.lock_file, replacing: none)
+  lock.lock(0s)
+  var spool = Spool.new(folder.create_new(runs.spool_file, replacing: none))
+
+  job = start_copy("gate", run, command, input: :pipe, errors: :same_as_output)
+  receipt = Receipt {
+    command,
+    started: Clock.now(),
+    scope: processes.current_scope(),
+    keeper: processes.identify(Process.pid()),
+    job: processes.identify(Exec.pid(job)),
+  }
+
+  save_receipt(folder, receipt)
+  open_gate(job)
+  io.write_stdout(go_ahead) catch _ {}  // The launcher may have gone with its terminal.
+
+  spool.fill_from(stream(job, :output))
+  exit = collect(job)
+  save_ending(folder, Ending {
+    exit,
+    ended: Clock.now(),
+    was_canceled: false,
+    output_bytes: spool.synced_size,
+    is_output_complete: not spool.has_lost_output,
+  })
+}
+
+// Returns only if the job didn't begin. The exit codes are a shell's.
+pub fn gate(command: Words) -> u8 {
+  claim before exec.replace(_, _) { is_let_through returned true }
+
+  if not is_let_through() { return 126 }
+  reason = exec.replace(job_command(command), exec.Start { input: :discard })
+  io.report(if reason is :missing { 127 } else { 126 }, "later: {cannot_run(command, reason)}")
+}
+
+// If the keeper dies first, the gate's input ends empty.
+pub fn is_let_through() -> Bool { io.read_stdin() == go_ahead }
+
+fn open_gate(job: exec.ChildId) {
+  input = stream(job, :input)
+  input.add(go_ahead)
+  Net.close(input)
+}
+
+// Saving the receipt also makes the names of the lock and the spool durable.
+fn save_receipt(folder: io.Folder, receipt: Receipt) {
+  folder.save_new(runs.receipt_file, "{json.encode(receipt)}\n")
+}
+
+fn save_ending(folder: io.Folder, ending: Ending) {
+  spools.retry_while_full(() => folder.save(runs.ending_file, "{json.encode(ending)}\n"))
+}
+
+fn collect(job: exec.ChildId) -> Exit {
+  match exec.wait_for_end(job) {
+    :exited(code) => :code(code)
+    :killed(signal) => :signal(signal)
+    :gone | :timed_out => panic("nothing else waits for the job, or cancels this wait")
+  }
+}
+
+// The copy outlives this process, and has no terminal. Its output is a pipe to this process.
+fn start_copy(
+  role: Str,
+  run: Path,
+  command: Words,
+  input: exec.Stdio,
+  errors: exec.Stdio,
+) -> exec.ChildId {
+  words: List<Text> = [role, exec.path_argument(run)]
+  options = exec.Start { input, output: :pipe, error: errors, group: :new_session, argv0: "later" }
+  match exec.start_detached(exec.any_program("/proc/self/exe", words + command), options) {
+    :started(child) => child
+    :not_runnable => fail error.other("can't start `later {role}`")
+    :failed(reason) => fail error.other("can't start `later {role}`: {reason}")
+  }
+}
+
+fn stream(child: exec.ChildId, which: exec.Stream) -> net.ConnId {
+  Exec.stream(child, which) else panic("the stream was started as a pipe")
+}
+
+fn job_command(command: Words) -> exec.Command { exec.any_program(command[0], command[1..]) }
+
+fn cannot_run(command: Words, reason: system.FsError) -> error.Error {
+  if reason is :invalid {
+    return error.other("can't run {command[0]}: it isn't a program, and has no #! line")
+  }
+
+  error.other("can't run {command[0]}: {reason}")
+}

@@ -1,0 +1,58 @@
+import server/scenarios { power_loss, read_file, run_command, wait }
+import ./machine { SceneProcesses, headline, job_process, keeper_process, on_machine, start_job }
+import ./processes { Processes }
+
+with scenarios, Processes = SceneProcesses {}
+
+test "a six-hour job outlives its launcher, and its ending outlives a reboot" {
+  on_machine(() => {
+    start_job("say=begun sleep=21600 say=done exit=3")
+    wait(5h)
+    expect headline().starts_with("running")
+    wait(2h)
+    power_loss()
+    Processes.boot_count += 1
+    expect headline() == "finished: failed, the job exited with code 3"
+    expect read_file("q3/output") == "begun\ndone\n"
+  })
+}
+
+test "a job that's killed has that as its ending" {
+  on_machine(() => {
+    start_job("sleep=60")
+    job_process().signal(:kill)
+    wait(1s)
+    expect headline() == "finished: failed, the job was killed by signal 9 (SIGKILL)"
+  })
+}
+
+test "a job that outlives its keeper is orphaned, and isn't successful when it exits with 0" {
+  on_machine(() => {
+    start_job("sleep=60")
+    keeper_process().signal(:kill)
+    wait(1s)
+    expect headline().starts_with("orphaned")
+    wait(2m)
+    expect headline().starts_with("abandoned")
+  })
+}
+
+test "a run that a reboot interrupts is lost, but its output isn't" {
+  on_machine(() => {
+    start_job("say=begun sleep=60")
+    wait(5s)
+    power_loss()
+    Processes.boot_count += 1
+    expect headline().starts_with("lost")
+    expect read_file("q3/output") == "begun\n"
+  })
+}
+
+test "a run folder is never used twice" {
+  on_machine(() => {
+    start_job("say=first")
+    wait(1s)
+    expect run_command("{each("start", "keep")} q3 job say=second").exit_code == 2
+    expect read_file("q3/output") == "first\n" and headline() == "finished: succeeded"
+  })
+}

@@ -1,0 +1,66 @@
+// A simulated machine on which the real launcher and keeper run. It can't replace one program with
+// another, so a gate that's let through acts out its command instead.
+import io
+import json
+import tasks
+import unix
+import server/scenarios { HostProcess, process_with_pid, read_file, run_command }
+import ./keeper
+import ./main
+import ./processes { Processes, Sighting }
+import ./records { Pid, ProcessId, Receipt }
+
+// Shows the scene's processes. Each started at the tick that equals its pid.
+pub shared type SceneProcesses { pub boot_count: Int = 1 }
+
+pub SceneProcesses is Processes {
+  fn boot_id(self) -> Text fails io.Error { "boot-{@boot_count}" }
+
+  fn look(self, pid: Pid) -> Sighting? fails io.Error {
+    if not Process.is_alive(pid) { return none }
+    Sighting { id: ProcessId { pid, start_time: pid }, parent: 1, session: pid, has_exited: false }
+  }
+}
+
+// The program is always `job`, and its arguments are steps, as in `job say=hi sleep=60 exit=3`.
+fn act_out(steps: [Text]) -> u8 {
+  for step in steps {
+    (verb, some(value)) = step.cut('=') else panic("a step has a value")
+    number = value.to_int()
+    match verb {
+      "say" => io.write_stdout("{value}\n") catch _ { return 141 }
+      "touch" => io.save("./{value}", "") catch _ { return 1 }
+      "sleep" => {
+        _ = tasks.sleep(Duration.from_seconds(number else panic("it takes seconds")))
+      }
+      "exit" => return u8(number else panic("it takes a code"))
+      else => panic("there's no such step")
+    }
+  }
+
+  0
+}
+
+fn copy_of_later() -> u8 {
+  words = Env.args().map(word => "{word}")
+  if words[0] != "gate" { return main.main() }
+  is_let_through = keeper.is_let_through() catch _ { false }
+  if is_let_through { act_out(words[3..]) } else { 126 }
+}
+
+pub fn on_machine(scene: fn()) {
+  scenarios.run(main.main, autostart: false, other_programs: _ => copy_of_later(), scene)
+}
+
+// Starts the run q3.
+pub fn start_job(steps: Str) { expect run_command("start q3 job {steps}").exit_code == 0 }
+
+fn receipt() -> Receipt {
+  json.try_decode<Receipt>(read_file("q3/receipt.json") else "") else panic("q3 has a receipt")
+}
+
+pub fn keeper_process() -> HostProcess { process_with_pid(receipt().keeper.pid) }
+pub fn job_process() -> HostProcess { process_with_pid(receipt().job.pid) }
+
+// The first line of q3's status.
+pub fn headline() -> Text { copy run_command("status q3").stdout.cut('\n').0 }

@@ -1,0 +1,86 @@
+#!/bin/sh
+# Starts real jobs, and takes away their terminal or their keeper.
+set -eu
+. "$(dirname "$0")/helpers.sh"
+
+# The job outlives a real hangup of the terminal that started it.
+python3 - "$await_file" <<'PYTHON'
+import os, pty, sys
+pid, terminal = pty.fork()
+if pid == 0:
+    line = '"$PROGRAM" start hangup sh -c "$0; echo survived" resume; echo ready; sleep 60'
+    os.execvp("sh", ["sh", "-c", line, sys.argv[1]])
+seen = b""
+while b"ready" not in seen:
+    seen += os.read(terminal, 100)
+os.close(terminal)
+assert os.WTERMSIG(os.waitpid(pid, 0)[1]) == 1
+PYTHON
+expect_exit 3 later status hangup
+touch resume
+eventually has_state hangup finished
+expect_exit 0 later status hangup
+expect_text hangup/output survived
+
+# The job gets its arguments exactly, and the caller's folder and variables. It has no input.
+odd=$(printf '\377 "\nx')
+GREETING=hi later start exact -- sh -c 'printf "[%s]" "$@" "$GREETING" "$PWD"; cat' sh --help '' "$odd"
+eventually has_state exact finished
+printf '[%s]' --help '' "$odd" hi "$PWD" | cmp - exact/output
+[ "$(stat -c %a exact)" = 700 ] || fail "the run folder isn't private"
+
+# Both streams are spooled in order, and reopening one doesn't truncate the spool.
+later start streams sh -c 'echo one; echo two > /dev/stderr; echo three > /dev/stdout'
+eventually has_state streams finished
+printf 'one\ntwo\nthree\n' | cmp - streams/output
+
+# The ending waits for a background process that still has the output open.
+later start background sh -c '(sleep 1; echo late) & exit 4'
+eventually has_state background finished
+expect_exit 1 later status background
+expect_text out 'exited with code 4'
+expect_text background/output late
+
+# A mistyped program is refused at once, and doesn't use up the folder's name.
+expect_exit 2 later start typo ./no-such-program
+expect_text err "can't run"
+expect_exit 2 later start typo
+[ ! -e typo ] || fail "a refused start made a folder"
+
+# A file that turns out not to be a program fails as it would in a shell.
+echo 'no interpreter line' > not-a-program
+chmod +x not-a-program
+later start unrunnable ./not-a-program
+eventually has_state unrunnable finished
+expect_exit 1 later status unrunnable
+expect_text out 'exited with code 126'
+expect_text unrunnable/output 'has no #! line'
+
+# A gate whose keeper has gone doesn't start the job.
+expect_exit 126 later gate nowhere touch slipped-through < /dev/null
+[ ! -e slipped-through ] || fail "the job ran without a receipt"
+
+# Of several starts at once, exactly one runs its job.
+for n in 1 2 3 4 5 6; do (later start race sh -c "echo $n >> ran" 2> /dev/null && echo $n >> won) & done
+wait
+eventually has_state race finished
+[ "$(wc -l < ran)" = 1 ] && cmp ran won || fail "ran: $(cat ran), won: $(cat won)"
+
+# A job that outlives its keeper is orphaned, and its exit with 0 is never called a success.
+later start orphan sh -c "$await_file" release
+kill -KILL "$(pid_of orphan keeper)"
+eventually has_state orphan orphaned
+touch release
+eventually has_state orphan abandoned
+expect_exit 5 later status orphan
+
+# An old run can't leave its ending in a new folder of the same name.
+later start reused sh -c "$await_file" end-old
+mv reused moved
+later start reused sh -c "$await_file; exit 9" end-new
+touch end-old
+eventually has_state moved finished
+expect_exit 3 later status reused
+touch end-new
+eventually has_state reused finished
+expect_exit 1 later status reused
