@@ -1,4 +1,5 @@
-import server/scenarios { power_loss, read_file, run_command, wait }
+import tasks
+import server/scenarios { CommandResult, power_loss, read_file, run_command, start_command, wait }
 import ./machine { SceneProcesses, headline, job_process, keeper_process, on_machine, start_job }
 import ./processes { Processes }
 
@@ -54,5 +55,26 @@ test "a run folder is never used twice" {
     wait(1s)
     expect run_command("{each("start", "keep")} q3 job say=second").exit_code == 2
     expect read_file("q3/output") == "first\n" and headline() == "finished: succeeded"
+  })
+}
+
+test "wait gives up at its timeout, and otherwise gives every waiter the ending" {
+  on_machine(() => {
+    start_job("sleep=30")
+    expect run_command("wait q3 --timeout 0s").exit_code == 3
+    expect run_command("wait q3 --timeout 20s").exit_code == 3
+    results = tasks.map_index(3, _ => run_command("wait q3"))
+    expect results.all(result => result == CommandResult { stdout: "finished: succeeded\n" })
+  })
+}
+
+test "wait doesn't hang when the keeper dies, and lasts as long as the orphan" {
+  on_machine(() => {
+    start_job("sleep=30")
+    waiter = start_command("wait q3")
+    wait(5s)
+    keeper_process().signal(:kill)
+    expect waiter.wait_for_exit(20s) is none
+    expect waiter.wait_for_exit(20s) == 5
   })
 }

@@ -11,8 +11,13 @@ import ./states
 type Action =
   | start(run: cli.File, command: cli.Rest)  // make the folder RUN, and start COMMAND, detached
   | status(run: cli.File)                    // say what state the run is in
+  | wait(run: cli.File, WaitOptions)         // wait for the run to end, and say how it did
   | keep(run: cli.File, command: cli.Rest)   // (internal) be a run's keeper
   | gate(run: cli.File, command: cli.Rest)   // (internal) become a run's job
+
+data WaitOptions {
+  timeout: Duration?,  // give up after this long, such as 90s or 2h
+}
 
 Action is cli.Cli
 
@@ -30,6 +35,16 @@ fn show_status(run: Run) -> u8 {
   state.exit_code()
 }
 
+fn wait_for(run: Run, timeout: Duration) -> u8 {
+  claim if succeeds and result == 0 {
+    last Run.ending returned some(ending) and states.is_success(ending)
+  }
+
+  state = run.wait(timeout)
+  Console.print(reports.headline(state))
+  state.exit_code()
+}
+
 // The command may follow a `--`.
 fn command_words(rest: cli.Rest) -> keeper.Words {
   var words = rest.texts()
@@ -42,6 +57,7 @@ fn perform(action: Action) -> u8 {
   match action {
     :start(run, command) => keeper.launch(run.path(), command_words(command))
     :status(run) => return show_status(Run.open(run.path()))
+    :wait(run, options) => return wait_for(Run.open(run.path()), options.timeout else forever)
     :keep(run, command) => keeper.keep(run.path(), command_words(command))
     :gate(_, command) => return keeper.gate(command_words(command))
   }

@@ -3,6 +3,7 @@
 import error
 import io
 import json { Json }
+import tasks
 import ./processes
 import ./records { Ending, Receipt }
 import ./states { Evidence, State }
@@ -11,6 +12,8 @@ pub const receipt_file = "receipt.json"
 pub const ending_file = "ending.json"
 pub const spool_file = "output"
 pub const lock_file = "keeper.lock"
+
+const poll_interval = 200ms
 
 pub type Run { pub readonly folder: io.Folder, pub readonly receipt: Receipt }
 
@@ -35,6 +38,19 @@ pub fn Run.state(self) -> State {
     seen_from: processes.current_scope(),
     has_matching_process: processes.is_alive(@receipt.job),
   })
+}
+
+// Returns the state once the run is no longer active, or as it is when the time is up.
+pub fn Run.wait(self, timeout: Duration) -> State {
+  claim if succeeds and result is :finished(ending) { last Run.ending returned some(ending) }
+
+  began = Clock.monotonic()
+  loop {
+    state = @state()
+    time_left = timeout - (Clock.monotonic() - began)
+    if not state.is_active() or time_left <= 0s { return state }
+    if tasks.sleep(min(time_left, poll_interval)) is not :woke { return state }
+  }
 }
 
 pub fn Run.ending(self) -> Ending? { read_record<Ending>(@folder, ending_file) }

@@ -41,6 +41,8 @@ pub fn judge(evidence: Evidence) -> State {
   if evidence.has_matching_process { :orphaned } else { :abandoned }
 }
 
+pub fn State.is_active(self) -> Bool { self is :running | :orphaned }
+
 // A canceled job may exit with 0 without having done its work.
 pub fn is_success(ending: Ending) -> Bool {
   claim result

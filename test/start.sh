@@ -18,26 +18,24 @@ assert os.WTERMSIG(os.waitpid(pid, 0)[1]) == 1
 PYTHON
 expect_exit 3 later status hangup
 touch resume
-eventually has_state hangup finished
-expect_exit 0 later status hangup
+expect_exit 0 later wait hangup
 expect_text hangup/output survived
 
 # The job gets its arguments exactly, and the caller's folder and variables. It has no input.
 odd=$(printf '\377 "\nx')
 GREETING=hi later start exact -- sh -c 'printf "[%s]" "$@" "$GREETING" "$PWD"; cat' sh --help '' "$odd"
-eventually has_state exact finished
+expect_exit 0 later wait exact
 printf '[%s]' --help '' "$odd" hi "$PWD" | cmp - exact/output
 [ "$(stat -c %a exact)" = 700 ] || fail "the run folder isn't private"
 
 # Both streams are spooled in order, and reopening one doesn't truncate the spool.
 later start streams sh -c 'echo one; echo two > /dev/stderr; echo three > /dev/stdout'
-eventually has_state streams finished
+expect_exit 0 later wait streams
 printf 'one\ntwo\nthree\n' | cmp - streams/output
 
 # The ending waits for a background process that still has the output open.
 later start background sh -c '(sleep 1; echo late) & exit 4'
-eventually has_state background finished
-expect_exit 1 later status background
+expect_exit 1 later wait background
 expect_text out 'exited with code 4'
 expect_text background/output late
 
@@ -51,8 +49,7 @@ expect_exit 2 later start typo
 echo 'no interpreter line' > not-a-program
 chmod +x not-a-program
 later start unrunnable ./not-a-program
-eventually has_state unrunnable finished
-expect_exit 1 later status unrunnable
+expect_exit 1 later wait unrunnable
 expect_text out 'exited with code 126'
 expect_text unrunnable/output 'has no #! line'
 
@@ -63,7 +60,7 @@ expect_exit 126 later gate nowhere touch slipped-through < /dev/null
 # Of several starts at once, exactly one runs its job.
 for n in 1 2 3 4 5 6; do (later start race sh -c "echo $n >> ran" 2> /dev/null && echo $n >> won) & done
 wait
-eventually has_state race finished
+expect_exit 0 later wait race
 [ "$(wc -l < ran)" = 1 ] && cmp ran won || fail "ran: $(cat ran), won: $(cat won)"
 
 # A job that outlives its keeper is orphaned, and its exit with 0 is never called a success.
@@ -71,16 +68,14 @@ later start orphan sh -c "$await_file" release
 kill -KILL "$(pid_of orphan keeper)"
 eventually has_state orphan orphaned
 touch release
-eventually has_state orphan abandoned
-expect_exit 5 later status orphan
+expect_exit 5 later wait orphan
 
 # An old run can't leave its ending in a new folder of the same name.
 later start reused sh -c "$await_file" end-old
 mv reused moved
 later start reused sh -c "$await_file; exit 9" end-new
 touch end-old
-eventually has_state moved finished
+expect_exit 0 later wait moved
 expect_exit 3 later status reused
 touch end-new
-eventually has_state reused finished
-expect_exit 1 later status reused
+expect_exit 1 later wait reused
