@@ -3,6 +3,7 @@ import cli
 import error
 import io
 import ./keeper
+import ./reading
 import ./reports
 import ./runs { Run }
 import ./states
@@ -12,6 +13,7 @@ type Action =
   | start(run: cli.File, command: cli.Rest)  // make the folder RUN, and start COMMAND, detached
   | status(run: cli.File)                    // say what state the run is in
   | wait(run: cli.File, WaitOptions)         // wait for the run to end, and say how it did
+  | read(run: cli.File, ReadOptions)         // print the output that has been spooled so far
   | keep(run: cli.File, command: cli.Rest)   // (internal) be a run's keeper
   | gate(run: cli.File, command: cli.Rest)   // (internal) become a run's job
 
@@ -19,9 +21,15 @@ data WaitOptions {
   timeout: Duration?,  // give up after this long, such as 90s or 2h
 }
 
+data ReadOptions {
+  bookmark: reading.BookmarkName?,  // start where the last read with this name stopped
+}
+
 Action is cli.Cli
+ReadOptions is cli.Cli { bookmark as "-b --bookmark NAME" }
 
 const error_code: u8 = 2
+const closed_pipe_code: u8 = 141  // as after SIGPIPE
 
 fn show_status(run: Run) -> u8 {
   claim if succeeds and result == 0 {
@@ -45,6 +53,18 @@ fn wait_for(run: Run, timeout: Duration) -> u8 {
   state.exit_code()
 }
 
+fn print_output(run: Run, bookmark: reading.BookmarkName?) -> u8 {
+  (if bookmark is some(name) {
+    reading.print_onward(run, name)
+  } else {
+    reading.print_all(run)
+  }) catch io.Error { reason: :closed, .. } {
+    return closed_pipe_code
+  }
+
+  0
+}
+
 // The command may follow a `--`.
 fn command_words(rest: cli.Rest) -> keeper.Words {
   var words = rest.texts()
@@ -58,6 +78,7 @@ fn perform(action: Action) -> u8 {
     :start(run, command) => keeper.launch(run.path(), command_words(command))
     :status(run) => return show_status(Run.open(run.path()))
     :wait(run, options) => return wait_for(Run.open(run.path()), options.timeout else forever)
+    :read(run, options) => return print_output(Run.open(run.path()), options.bookmark)
     :keep(run, command) => keeper.keep(run.path(), command_words(command))
     :gate(_, command) => return keeper.gate(command_words(command))
   }

@@ -67,6 +67,18 @@ fn Run.is_locked(self) -> Bool {
 
 pub fn Run.spooled_bytes(self) -> Size { @folder.open(spool_file).size() }
 
+// Fails if the spool has less than the ending says, so that a part isn't taken for the whole.
+pub fn Run.open_spool(self) -> io.File {
+  spool = @folder.open(spool_file)
+  if @ending() is some(ending) and spool.size() < ending.output_bytes {
+    fail error.other(
+      "{spool.name} is damaged: it had {ending.output_bytes} bytes when the run ended"
+    )
+  }
+
+  spool
+}
+
 // Returns none only if the file is missing.
 fn read_record<T: Json + Owned>(folder: io.Folder, name: Str) -> T? {
   contents = folder.read(name) catch io.Error { reason: :missing, .. } { return none }

@@ -1,0 +1,26 @@
+#!/bin/sh
+# Reads real output while it's being written, and at size.
+set -eu
+. "$(dirname "$0")/helpers.sh"
+
+# Pieces of binary output, read while the job writes, add up to exactly what it wrote.
+later start random sh -c 'for _ in $(seq 40); do head -c 1000003 /dev/urandom | tee -a written; sleep 0.02; done'
+while has_state random running; do later read random --bookmark ann >> collected; done
+expect_exit 0 later wait random
+later read random --bookmark ann >> collected
+cmp written collected
+later read random | cmp - written
+
+# A read that's cut off, or whose output can't be stored, leaves its bookmark where it was.
+later read random --bookmark bo | head -c 10 > /dev/null
+if later read random --bookmark bo > /dev/full 2> err; then fail "lost output was called a success"; fi
+later read random --bookmark bo | cmp - written
+[ -z "$(later read random --bookmark bo)" ] || fail "a read repeated itself"
+
+# If the spool can't grow, the job still finishes, but the run isn't a success.
+(ulimit -f 100; later start limited sh -c 'cat written && touch done')
+expect_exit 1 later wait limited
+expect_text out 'exited with code 0, and the end of its output may be missing'
+[ -e done ] || fail "the job didn't finish"
+later read limited > beginning
+head -c "$(wc -c < beginning)" written | cmp - beginning
