@@ -16,6 +16,18 @@ pub shared type SceneProcesses { pub boot_count: Int = 1 }
 pub SceneProcesses is Processes {
   fn boot_id(self) -> Text fails io.Error { "boot-{@boot_count}" }
 
+  fn pids(self) -> List<Pid> fails io.Error {
+    List.filled_by(100, n => unix.first_child_pid + n).filter_map(pid => Pid.of(pid))
+  }
+
+  fn signal(self, id: ProcessId, kind: unix.SignalKind) -> Processes.signal {
+    if id.start_time == id.pid and ProcessControl.signal(id.pid, kind) is :done {
+      :sent
+    } else {
+      :gone
+    }
+  }
+
   fn look(self, pid: Pid) -> Sighting? fails io.Error {
     if not Process.is_alive(pid) { return none }
     Sighting { id: ProcessId { pid, start_time: pid }, parent: 1, session: pid, has_exited: false }

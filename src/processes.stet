@@ -10,8 +10,13 @@ pub data Sighting { id: ProcessId, parent: Int, session: Int, has_exited: Bool }
 pub port Processes {
   boot_id() -> Text fails io.Error
 
+  pids() -> List<Pid> fails io.Error
+
   // Returns none if no process has this pid, or if it's another user's and /proc hides it.
   look(pid: Pid) -> Sighting? fails io.Error
+
+  // Reaches only the process that has both this pid and this start time.
+  signal(id: ProcessId, kind: unix.SignalKind) -> sent | gone | refused
 }
 
 default Processes = Linux {}
@@ -19,6 +24,8 @@ default Processes = Linux {}
 pub fn current_scope() -> Scope {
   Scope { boot_id: Processes.boot_id(), init_start_time: Processes.look(1)?.id.start_time }
 }
+
+pub fn scan() -> List<Sighting> { Processes.pids().filter_map(pid => Processes.look(pid)) }
 
 // Only for this process, or a child that it hasn't collected, whose pid can't have been reused.
 pub fn identify(pid: Int) -> ProcessId {
@@ -43,6 +50,14 @@ pub Linux is Processes {
     read_proc_file("/proc/sys/kernel/random/boot_id").trim().utf8_lossy()
   }
 
+  fn pids(self) -> List<Pid> fails io.Error {
+    proc = io.open("/proc")
+    match FileInfo.read_folder(proc.handle) {
+      :ok(entries) => entries.filter_map(entry => Pid.of(try entry.name.to_int()))
+      :failed(reason) => fail proc.error(reason)
+    }
+  }
+
   fn look(self, pid: Pid) -> Sighting? fails io.Error {
     path: Path = "/proc/{pid}/stat"
     stat = read_proc_file(path) catch e {
@@ -52,6 +67,16 @@ pub Linux is Processes {
     }
 
     parse_stat(stat) else fail io.error(path, :invalid)
+  }
+
+  // The system checks the start time and sends the signal through one handle to the process.
+  fn signal(self, id: ProcessId, kind: unix.SignalKind) -> Processes.signal {
+    if id.pid == 1 { return :refused }
+    match ProcessControl.signal_exact(id.pid, id.start_time, kind) {
+      :done => :sent
+      :failed(:missing) => :gone
+      :failed(_) => :refused
+    }
   }
 }
 

@@ -1,0 +1,107 @@
+// Stops a job and the processes that it started.
+//
+// The job leads a session, but signaling a session or a group by its number could hit a stranger
+// who has been given that number. So each member is found, and signaled by pid and start time.
+import error
+import tasks
+import unix
+import ./processes { Processes, Sighting }
+import ./records { ProcessId, Scope }
+
+// How long processes get to disappear after SIGKILL. One that's stuck or setuid may never do so.
+pub const kill_wait = 10s
+
+const poll_interval = 50ms
+
+// A job that forks all the time never gives the same members twice.
+const max_first_surveys = 8
+
+// Sends SIGTERM, and SIGKILL to whatever is left after the grace period. Fails if any survive.
+pub fn stop_job(job: ProcessId, scope: Scope, grace: Duration) {
+  claim before Processes.signal(_, _) {
+    any processes.current_scope() returned current { current == scope }
+  }
+
+  claim before Processes.signal(_, _) {
+    any processes.find(id) returned found { id == job and found is not none }
+  }
+
+  check_scope(scope)
+  leader = processes.find(job) else return
+  var members = gather(leader)
+  signal_all(members, :term)
+  signal_all(members, :cont)  // A stopped process can't act on SIGTERM.
+
+  // One empty survey isn't enough, since it misses a child that's forked just before an exit.
+  began = Clock.monotonic()
+  var was_empty = false
+  loop {
+    members = survey(members)
+    is_empty = members.all(member => member.has_exited)
+    if is_empty and was_empty { return }
+    was_empty = is_empty
+
+    waited = Clock.monotonic() - began
+    if not is_empty and waited > grace + kill_wait {
+      fail error.other("some of the job's processes couldn't be killed")
+    }
+
+    if waited >= grace { signal_all(members, :kill) }
+    _ = tasks.sleep(poll_interval)
+  }
+}
+
+fn check_scope(scope: Scope) {
+  if processes.current_scope() != scope {
+    fail error.other("the run's processes belong to another machine, boot or container")
+  }
+}
+
+// Each survey can reach one generation further among the processes that have left the session.
+fn gather(leader: Sighting) -> List<Sighting> {
+  var members: List<Sighting> = [leader]
+  for _ in 0..max_first_surveys {
+    known_count = members.size
+    members = survey(members)
+    if members.size == known_count { break }
+  }
+
+  members
+}
+
+// Returns the known members that are still there, and their children and fellow session members.
+//
+// A parent's or a session's number only counts if a known member vouches for it, by still having it
+// after the scan. That member had it all through the scan, so nobody else can have been given it.
+fn survey(known: [Sighting]) -> List<Sighting> {
+  claim before processes.find(_) { processes.scan returned _ }
+
+  everyone = processes.scan()
+  var witnesses = List<Sighting>()
+  for member in known {
+    if processes.find(member.id) is some(now) and now.session == member.session {
+      witnesses.push(member)
+    }
+  }
+
+  members_among(everyone, known, witnesses)
+}
+
+fn members_among(everyone: [Sighting], known: [Sighting], witnesses: [Sighting]) -> List<Sighting> {
+  // Without a witness, no number brings in a process that wasn't known before.
+  claim if witnesses.is_empty() {
+    every found in result { known.any(member => member.id == found.id) }
+  }
+
+  everyone.filter(process => {
+    known.any(member => member.id == process.id)
+      or witnesses.any(
+        witness => process.session == witness.session or process.parent == witness.id.pid
+      )
+  })
+}
+
+// A member that can't be signaled mustn't spare the others. It's noticed when it doesn't go.
+fn signal_all(members: [Sighting], kind: unix.SignalKind) {
+  for member in members { _ = Processes.signal(member.id, kind) }
+}

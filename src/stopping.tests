@@ -1,0 +1,141 @@
+// Runs `stop_job` against a model of Linux's process table, which has so few pids that they're soon
+// reused, and which changes between any two calls.
+import io
+import ./records { Pid }
+
+type FewPids = Int where 2 <= it <= 6
+
+data Entry { seen: Sighting, is_ours: Bool, ignores_term: Bool = false }
+
+type Event =
+  | nothing
+  | exit(FewPids)
+  | leave_session(FewPids)
+  | fork(parent: FewPids, child: FewPids)
+  | stranger(FewPids)
+  | strangers_take_over(FewPids)  // It exits, and a stranger with a child gets its pid if it can.
+
+shared type Table {
+  entries: Map<Int, Entry> = Map(),
+  events: List<Event> = [],
+  tick: Int = 0,
+  is_unkillable: Bool = false,
+  received: List<(Entry, unix.SignalKind)> = [],
+}
+
+// As in Linux, a pid isn't free while a session still goes by it.
+fn Table.add(
+  edit self,
+  pid: Pid,
+  parent: Int,
+  session: Int,
+  is_ours: Bool,
+  ignores_term: Bool = false,
+) {
+  if @entries.any((used, entry) => used == pid or entry.seen.session == pid) { return }
+  @tick += 1
+  seen = Sighting { id: ProcessId { pid, start_time: @tick }, parent, session, has_exited: false }
+  @entries[pid] = Entry { seen, is_ours, ignores_term }
+}
+
+fn Table.remove(edit self, pid: Int) {
+  @entries.swap_remove(pid)
+  for _, edit entry in @entries {
+    if entry.seen.parent == pid { entry.seen.parent = 1 }
+  }
+}
+
+fn Table.fork(edit self, parent_pid: Int, pid: Pid) {
+  parent = copy @entries.get(parent_pid) else return
+  @add(pid, parent_pid, parent.seen.session, parent.is_ours, parent.ignores_term)
+}
+
+fn Table.play_next_event(edit self) {
+  match @events.pop() else :nothing {
+    :nothing => {}
+    :exit(pid) => @remove(pid)
+    :leave_session(pid) => if edit @entries.get(pid) is some(entry) { entry.seen.session = pid }
+    :fork(parent, child) => @fork(parent, child)
+    :stranger(pid) => @add(pid, 1, pid, is_ours: false)
+    :strangers_take_over(pid) => {
+      @remove(pid)
+      @add(pid, 1, pid, is_ours: false)
+      @fork(pid, 6)
+    }
+  }
+}
+
+Table is Processes {
+  fn boot_id(self) -> Text fails io.Error { "boot-1" }
+
+  fn pids(edit self) -> List<Pid> fails io.Error {
+    @play_next_event()
+    @entries.keys().filter_map(pid => Pid.of(pid))
+  }
+
+  fn look(edit self, pid: Pid) -> Sighting? fails io.Error {
+    @play_next_event()
+    @entries.get(pid)?.seen
+  }
+
+  fn signal(edit self, id: ProcessId, kind: unix.SignalKind) -> Processes.signal {
+    @play_next_event()
+    entry = copy @entries.get(id.pid) else return :gone
+    if entry.seen.id != id { return :gone }
+    if @is_unkillable { return :refused }
+    @received.push((entry, kind))
+    if kind is :kill or (kind is :term and not entry.ignores_term) { @remove(id.pid) }
+    :sent
+  }
+}
+
+with Processes = Table {}
+
+const here = Scope { boot_id: "boot-1", init_start_time: none }
+const job = ProcessId { pid: 2, start_time: 1 }
+
+fn add_job(ignores_term: Bool = false) { Processes.add(2, 1, 2, true, ignores_term) }
+
+fn pids_sent(kind: unix.SignalKind) -> List<Int> {
+  Processes.received.filter(((_, sent)) => sent == kind).map(((entry, _)) => Int(entry.seen.id.pid))
+}
+
+test "no stranger is signaled, however pids are reused" (events: List<Event>, ignores_term: Bool) {
+  add_job(ignores_term)
+  Processes.events = events
+  stop_job(job, here, 100ms)
+  expect Processes.received.all(((entry, _)) => entry.is_ours)
+  expect not processes.is_alive(job)
+}
+
+test "strangers who take over the job's pid and session at any moment are spared" {
+  add_job(ignores_term: true)
+  Processes.events = [Event.strangers_take_over(2)] + List.filled(each(0..30), Event.nothing)
+  stop_job(job, here, 1s)
+  expect Processes.received.all(((entry, _)) => entry.is_ours)
+}
+
+test "the job's session and its descendants in other sessions are stopped, and nothing else" {
+  add_job()
+  Processes.add(3, parent: 1, session: 2, is_ours: true)
+  Processes.add(4, parent: 3, session: 4, is_ours: true)
+  Processes.add(5, parent: 1, session: 4, is_ours: true, ignores_term: true)
+  Processes.add(6, parent: 1, session: 6, is_ours: false)
+  began = Clock.monotonic()
+  stop_job(job, here, 30s)
+  expect pids_sent(:term).sorted() == [2, 3, 4, 5] and pids_sent(:kill) == [5]
+  expect 30s <= Clock.monotonic() - began < 31s
+}
+
+test "a matching process in another boot or container isn't signaled" {
+  add_job()
+  elsewhere = each(Scope { ..here, boot_id: "boot-0" }, Scope { ..here, init_start_time: 7 })
+  expect stop_job(job, elsewhere, 0s) fails _
+  expect Processes.received.is_empty()
+}
+
+test "a job that can't be killed is reported" {
+  add_job()
+  Processes.is_unkillable = true
+  expect stop_job(job, here, 1s) fails _
+}
