@@ -11,12 +11,15 @@ import file_details
 import io
 import json
 import net
+import sockets
 import system
+import tasks
 import unix
 import ./processes
 import ./records { Ending, Exit, Receipt }
 import ./runs
 import ./spools { Spool }
+import ./stopping
 
 // A program and its arguments.
 pub type Words = List<Text> where it.size > 0
@@ -24,14 +27,19 @@ pub type Words = List<Text> where it.size > 0
 // The keeper sends this to the gate, and then to the launcher, once the receipt is durable.
 const go_ahead = "go\n"
 
+// After a cancel, how long the spool gets to reach the end of the pipe. It never will if a daemon
+// has escaped from the job with the pipe open, or if the disk stays full.
+pub const drain_wait = 5s
+
 // Returns once the job has been let through the gate.
-pub fn launch(run: Path, command: Words) {
+pub fn launch(run: Path, command: Words, grace: Duration) {
   exec.check_exists(job_command(command)) catch e { fail cannot_run(command, e) }
 
   // Of several launchers, only one can make the folder.
   file_details.make_folder(run, 0o700)
   log: Path = "{run}/keeper.log"
-  keeper = start_copy("keep", run, command, input: :discard, errors: :file(log, :append))
+  role: List<Text> = ["keep", "--grace={grace.ms()}ms"]
+  keeper = start_copy(role, run, command, input: :discard, errors: :file(log, :append))
   answer = stream(keeper, :output).next() else []
   if answer != go_ahead {
     reason = io.read_text(log)
@@ -39,7 +47,12 @@ pub fn launch(run: Path, command: Words) {
   }
 }
 
-pub fn keep(run: Path, command: Words) {
+// SIGTERM cancels the run. The other two are caught only so that they can't kill the keeper.
+pub fn keep(run: Path, command: Words, grace: Duration) {
+  sockets.receive_signals([:term, :hup, :int], signals => keep_run(run, command, grace, signals))
+}
+
+fn keep_run(run: Path, command: Words, grace: Duration, signals: sockets.SignalQueue) {
   claim before open_gate(_) { save_receipt returned _ }
   claim before save_ending(_, _) { Spool.fill_from returned _ and collect returned _ }
 
@@ -48,10 +61,11 @@ pub fn keep(run: Path, command: Words) {
   lock.lock(0s)
   var spool = Spool.new(folder.create_new(runs.spool_file, replacing: none))
 
-  job = start_copy("gate", run, command, input: :pipe, errors: :same_as_output)
+  job = start_copy(["gate"], run, command, input: :pipe, errors: :same_as_output)
   receipt = Receipt {
     command,
     started: Clock.now(),
+    grace,
     scope: processes.current_scope(),
     keeper: processes.identify(Process.pid()),
     job: processes.identify(Exec.pid(job)),
@@ -61,15 +75,45 @@ pub fn keep(run: Path, command: Words) {
   open_gate(job)
   io.write_stdout(go_ahead) catch _ {}  // The launcher may have gone with its terminal.
 
-  spool.fill_from(stream(job, :output))
+  // The job isn't collected until both sides are done. Even after its exit it can then vouch for
+  // its session, so a cancel finds the processes that it left behind.
+  (_, was_canceled) = tasks.race(
+    () => {
+      spool.fill_from(stream(job, :output))
+      _ = Exec.wait_without_reaping(job)
+    },
+    () => obey_cancel(receipt, signals),
+  )
+
   exit = collect(job)
   save_ending(folder, Ending {
     exit,
     ended: Clock.now(),
-    was_canceled: false,
+    was_canceled,
     output_bytes: spool.synced_size,
     is_output_complete: not spool.has_lost_output,
   })
+}
+
+// Returns whether a cancel was asked for. It returns by itself only once it has stopped the job.
+fn obey_cancel(receipt: Receipt, signals: sockets.SignalQueue) -> Bool {
+  var was_asked = false
+  while signals.next() is some(signal) {
+    if signal is not :term { continue }
+    was_asked = true
+    tasks.uncanceled(
+      forever,
+      () => stopping.stop_job(receipt.job, receipt.scope, receipt.grace),
+    ) catch e {
+      Log.line("the job wasn't stopped: {e}")
+      continue
+    }
+
+    _ = tasks.sleep(drain_wait)
+    break
+  }
+
+  was_asked
 }
 
 // Returns only if the job didn't begin. The exit codes are a shell's.
@@ -109,18 +153,18 @@ fn collect(job: exec.ChildId) -> Exit {
 
 // The copy outlives this process, and has no terminal. Its output is a pipe to this process.
 fn start_copy(
-  role: Str,
+  role: [Text],
   run: Path,
   command: Words,
   input: exec.Stdio,
   errors: exec.Stdio,
 ) -> exec.ChildId {
-  words: List<Text> = [role, exec.path_argument(run)]
+  words = role + [exec.path_argument(run)] + command
   options = exec.Start { input, output: :pipe, error: errors, group: :new_session, argv0: "later" }
-  match exec.start_detached(exec.any_program("/proc/self/exe", words + command), options) {
+  match exec.start_detached(exec.any_program("/proc/self/exe", words), options) {
     :started(child) => child
-    :not_runnable => fail error.other("can't start `later {role}`")
-    :failed(reason) => fail error.other("can't start `later {role}`: {reason}")
+    :not_runnable => fail error.other("can't start `later {role[0]}`")
+    :failed(reason) => fail error.other("can't start `later {role[0]}`: {reason}")
   }
 }
 

@@ -78,3 +78,54 @@ test "wait doesn't hang when the keeper dies, and lasts as long as the orphan" {
     expect waiter.wait_for_exit(20s) == 5
   })
 }
+
+test "a cancel stops the job, and the keeper records it" {
+  on_machine(() => {
+    start_job("say=begun sleep=3600 touch=late")
+    wait(1s)
+    stdout = "finished: canceled, the job was killed by signal 15 (SIGTERM)\n"
+    results = tasks.map_index(2, _ => run_command("cancel q3"))
+    expect results.all(result => result == CommandResult { stdout })
+    wait(2h)
+    expect run_command("wait q3").exit_code == 1
+    expect read_file("q3/output") == "begun\n" and read_file("late") is none
+  })
+}
+
+test "a cancel doesn't change the ending of a run that has finished" {
+  on_machine(() => {
+    start_job("say=done")
+    wait(1s)
+    expect run_command("cancel q3") == CommandResult { stdout: "finished: succeeded\n" }
+  })
+}
+
+test "a cancel stops an orphan, but invents no ending" {
+  on_machine(() => {
+    start_job("sleep=3600")
+    keeper_process().signal(:kill)
+    wait(1s)
+    expect run_command("cancel q3").exit_code == 0
+    expect job_process().exit_code() is not none and headline().starts_with("abandoned")
+  })
+}
+
+test "a cancel signals nothing that belongs to another boot" {
+  on_machine(() => {
+    start_job("sleep=3600")
+    Processes.boot_count += 1
+    expect run_command("cancel q3").exit_code == 2  // The lock is held, as if over a network.
+    keeper_process().signal(:kill)
+    wait(1s)
+    expect run_command("cancel q3").stdout.starts_with("lost")
+    expect job_process().exit_code() is none
+  })
+}
+
+test "a keeper shrugs off a hangup and Ctrl-C" {
+  on_machine(() => {
+    start_job("sleep=10")
+    keeper_process().signal(each(:hup, :int))
+    expect run_command("wait q3").exit_code == 0
+  })
+}

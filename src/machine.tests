@@ -16,8 +16,8 @@ pub shared type SceneProcesses { pub boot_count: Int = 1 }
 pub SceneProcesses is Processes {
   fn boot_id(self) -> Text fails io.Error { "boot-{@boot_count}" }
 
-  fn pids(self) -> List<Pid> fails io.Error {
-    List.filled_by(100, n => unix.first_child_pid + n).filter_map(pid => Pid.of(pid))
+  fn pids(self) -> Processes.pids {
+    :listed(List.filled_by(100, n => unix.first_child_pid + n).filter_map(pid => Pid.of(pid)))
   }
 
   fn signal(self, id: ProcessId, kind: unix.SignalKind) -> Processes.signal {

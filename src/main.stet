@@ -7,15 +7,24 @@ import ./reading
 import ./reports
 import ./runs { Run }
 import ./states
+import ./stopping
 
 // Starts a long command now, and collects its output and its ending later. RUN is a run's folder.
 type Action =
-  | start(run: cli.File, command: cli.Rest)  // make the folder RUN, and start COMMAND, detached
-  | status(run: cli.File)                    // say what state the run is in
-  | wait(run: cli.File, WaitOptions)         // wait for the run to end, and say how it did
-  | read(run: cli.File, ReadOptions)         // print the output that has been spooled so far
-  | keep(run: cli.File, command: cli.Rest)   // (internal) be a run's keeper
-  | gate(run: cli.File, command: cli.Rest)   // (internal) become a run's job
+  // make the folder RUN, and start COMMAND, detached
+  | start(run: cli.File, command: cli.Rest, StartOptions)
+  | status(run: cli.File)  // say what state the run is in
+  | wait(run: cli.File, WaitOptions)  // wait for the run to end, and say how it did
+  | read(run: cli.File, ReadOptions)  // print the output that has been spooled so far
+  | cancel(run: cli.File)  // stop the job, and wait until it has gone
+  | keep(run: cli.File, command: cli.Rest, StartOptions)  // (internal) be a run's keeper
+  | gate(run: cli.File, command: cli.Rest)  // (internal) become a run's job
+
+data StartOptions {
+  grace: Grace = 10s,  // how long a cancel waits between SIGTERM and SIGKILL
+}
+
+type Grace = Duration where it >= 0s
 
 data WaitOptions {
   timeout: Duration?,  // give up after this long, such as 90s or 2h
@@ -30,6 +39,9 @@ ReadOptions is cli.Cli { bookmark as "-b --bookmark NAME" }
 
 const error_code: u8 = 2
 const closed_pipe_code: u8 = 141  // as after SIGPIPE
+
+// How long `cancel` allows a keeper for saving the ending.
+const ending_wait = 15s
 
 fn show_status(run: Run) -> u8 {
   claim if succeeds and result == 0 {
@@ -48,7 +60,7 @@ fn wait_for(run: Run, timeout: Duration) -> u8 {
     last Run.ending returned some(ending) and states.is_success(ending)
   }
 
-  state = run.wait(timeout)
+  state = run.wait_while(timeout, now => now.is_active())
   Console.print(reports.headline(state))
   state.exit_code()
 }
@@ -65,6 +77,23 @@ fn print_output(run: Run, bookmark: reading.BookmarkName?) -> u8 {
   0
 }
 
+// Exits with 0 once nothing is running, however the run ended.
+fn cancel(run: Run) -> u8 {
+  receipt = run.receipt
+  if run.state() is :running {
+    stopping.ask_keeper(receipt.keeper, receipt.scope)
+    patience = receipt.grace + stopping.kill_wait + keeper.drain_wait + ending_wait
+    _ = run.wait_while(patience, now => now is :running)
+  }
+
+  // The keeper may have died long ago, or just now.
+  if run.state() is :orphaned { stopping.stop_job(receipt.job, receipt.scope, receipt.grace) }
+
+  state = run.state()
+  Console.print(reports.headline(state))
+  if state is :finished(_) | :abandoned | :lost { 0 } else { state.exit_code() }
+}
+
 // The command may follow a `--`.
 fn command_words(rest: cli.Rest) -> keeper.Words {
   var words = rest.texts()
@@ -75,11 +104,13 @@ fn command_words(rest: cli.Rest) -> keeper.Words {
 
 fn perform(action: Action) -> u8 {
   match action {
-    :start(run, command) => keeper.launch(run.path(), command_words(command))
+    :start(run, command, options) =>
+      keeper.launch(run.path(), command_words(command), options.grace)
     :status(run) => return show_status(Run.open(run.path()))
     :wait(run, options) => return wait_for(Run.open(run.path()), options.timeout else forever)
     :read(run, options) => return print_output(Run.open(run.path()), options.bookmark)
-    :keep(run, command) => keeper.keep(run.path(), command_words(command))
+    :cancel(run) => return cancel(Run.open(run.path()))
+    :keep(run, command, options) => keeper.keep(run.path(), command_words(command), options.grace)
     :gate(_, command) => return keeper.gate(command_words(command))
   }
 

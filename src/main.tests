@@ -6,7 +6,7 @@ with scenarios, processes.Processes = processes.Linux {}
 
 const receipt = """
   \{"command":["sh","-c","make all"],"started":"2027-01-05T10:00:00Z",
-  "scope":\{"boot_id":"boot-1"},"keeper":\{"pid":76,"start_time":499},"job":\{"pid":77,"start_time":500}}
+  "grace":10000,"scope":\{"boot_id":"boot-1"},"keeper":\{"pid":76,"start_time":499},"job":\{"pid":77,"start_time":500}}
   """
 
 fn write_ending(exit: Str, was_canceled: Bool = false, is_output_complete: Bool = true) {

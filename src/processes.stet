@@ -10,7 +10,7 @@ pub data Sighting { id: ProcessId, parent: Int, session: Int, has_exited: Bool }
 pub port Processes {
   boot_id() -> Text fails io.Error
 
-  pids() -> List<Pid> fails io.Error
+  pids() within forever -> listed(List<Pid>) | failed(io.Error)
 
   // Returns none if no process has this pid, or if it's another user's and /proc hides it.
   look(pid: Pid) -> Sighting? fails io.Error
@@ -25,7 +25,13 @@ pub fn current_scope() -> Scope {
   Scope { boot_id: Processes.boot_id(), init_start_time: Processes.look(1)?.id.start_time }
 }
 
-pub fn scan() -> List<Sighting> { Processes.pids().filter_map(pid => Processes.look(pid)) }
+pub fn scan() -> List<Sighting> {
+  match Processes.pids() {
+    :listed(pids) => pids.filter_map(pid => Processes.look(pid))
+    :failed(e) => fail e
+    :timed_out | :canceled | :malformed => fail error.other("the listing of /proc was interrupted")
+  }
+}
 
 // Only for this process, or a child that it hasn't collected, whose pid can't have been reused.
 pub fn identify(pid: Int) -> ProcessId {
@@ -50,12 +56,9 @@ pub Linux is Processes {
     read_proc_file("/proc/sys/kernel/random/boot_id").trim().utf8_lossy()
   }
 
-  fn pids(self) -> List<Pid> fails io.Error {
-    proc = io.open("/proc")
-    match FileInfo.read_folder(proc.handle) {
-      :ok(entries) => entries.filter_map(entry => Pid.of(try entry.name.to_int()))
-      :failed(reason) => fail proc.error(reason)
-    }
+  fn pids(self) -> Processes.pids {
+    names = io.list_names("/proc") catch e { return :failed(e) }
+    :listed(names.filter_map(name => Pid.of(try name.to_int())))
   }
 
   fn look(self, pid: Pid) -> Sighting? fails io.Error {

@@ -1,5 +1,6 @@
 // What a keeper records about its run. Both records are written once, and never change.
 import json { Json }
+import time
 
 pub type Pid = Int where it > 0
 
@@ -15,6 +16,7 @@ pub data Scope { boot_id: Text, init_start_time: Int? }
 pub data Receipt {
   command: List<Text>,
   started: Moment,
+  grace: time.Milliseconds,  // from SIGTERM to SIGKILL, if the run is canceled
   scope: Scope,
   keeper: ProcessId,
   job: ProcessId,

@@ -40,15 +40,15 @@ pub fn Run.state(self) -> State {
   })
 }
 
-// Returns the state once the run is no longer active, or as it is when the time is up.
-pub fn Run.wait(self, timeout: Duration) -> State {
+// Returns the state once it no longer meets the condition, or as it is when the time is up.
+pub fn Run.wait_while(self, timeout: Duration, condition: pure fn(State) -> Bool) -> State {
   claim if succeeds and result is :finished(ending) { last Run.ending returned some(ending) }
 
   began = Clock.monotonic()
   loop {
     state = @state()
     time_left = timeout - (Clock.monotonic() - began)
-    if not state.is_active() or time_left <= 0s { return state }
+    if not condition(state) or time_left <= 0s { return state }
     if tasks.sleep(min(time_left, poll_interval)) is not :woke { return state }
   }
 }

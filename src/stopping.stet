@@ -51,6 +51,20 @@ pub fn stop_job(job: ProcessId, scope: Scope, grace: Duration) {
   }
 }
 
+// The keeper takes SIGTERM as the request to stop its job.
+pub fn ask_keeper(keeper: ProcessId, scope: Scope) {
+  claim before Processes.signal(id, _) {
+    id == keeper and any processes.current_scope() returned current { current == scope }
+  }
+
+  check_scope(scope)
+  if Processes.signal(keeper, :term) is :refused {
+    fail error.other("the keeper can't be signaled")
+  }
+
+  _ = Processes.signal(keeper, :cont)
+}
+
 fn check_scope(scope: Scope) {
   if processes.current_scope() != scope {
     fail error.other("the run's processes belong to another machine, boot or container")

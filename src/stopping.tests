@@ -68,9 +68,9 @@ fn Table.play_next_event(edit self) {
 Table is Processes {
   fn boot_id(self) -> Text fails io.Error { "boot-1" }
 
-  fn pids(edit self) -> List<Pid> fails io.Error {
+  fn pids(edit self) -> Processes.pids {
     @play_next_event()
-    @entries.keys().filter_map(pid => Pid.of(pid))
+    :listed(@entries.keys().filter_map(pid => Pid.of(pid)))
   }
 
   fn look(edit self, pid: Pid) -> Sighting? fails io.Error {
