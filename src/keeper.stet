@@ -42,8 +42,8 @@ pub fn launch(run: Path, command: Words, grace: Duration) {
   keeper = start_copy(role, run, command, input: :discard, errors: :file(log, :append))
   answer = stream(keeper, :output).next() else []
   if answer != go_ahead {
-    reason = io.read_text(log)
-    fail error.other("the keeper stopped, so see `later status`. Its log says: {reason.trim()}")
+    reason = system.unquoted_line(io.read_text(log).trim())
+    fail error.other("the keeper stopped, so see `later status`. Its log says: {reason}")
   }
 }
 
@@ -59,19 +59,21 @@ fn keep_run(run: Path, command: Words, grace: Duration, signals: sockets.SignalQ
   folder = io.Folder.open_to_edit(run)
   lock = folder.create_new(runs.lock_file, replacing: none)
   lock.lock(0s)
-  var spool = Spool.new(folder.create_new(runs.spool_file, replacing: none))
+  var spool = Spool.create(folder)
 
-  job = start_copy(["gate"], run, command, input: :pipe, errors: :same_as_output)
+  // Until its ownership is given up, a failure kills the gate.
+  child = start_copy(["gate"], run, command, input: :pipe, errors: :same_as_output).into_owner()
   receipt = Receipt {
     command,
     started: Clock.now(),
     grace,
     scope: processes.current_scope(),
     keeper: processes.identify(Process.pid()),
-    job: processes.identify(Exec.pid(job)),
+    job: processes.identify(Exec.pid(child)),
   }
 
   save_receipt(folder, receipt)
+  job = child.into_id()
   open_gate(job)
   io.write_stdout(go_ahead) catch _ {}  // The launcher may have gone with its terminal.
 
@@ -134,8 +136,8 @@ fn open_gate(job: exec.ChildId) {
   Net.close(input)
 }
 
-// Saving the receipt also makes the names of the lock and the spool durable.
 fn save_receipt(folder: io.Folder, receipt: Receipt) {
+  folder.sync()  // A power failure mustn't leave a receipt without its lock and its spool.
   folder.save_new(runs.receipt_file, "{json.encode(receipt)}\n")
 }
 

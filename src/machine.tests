@@ -56,7 +56,10 @@ fn act_out(steps: [Text]) -> u8 {
 fn copy_of_later() -> u8 {
   words = Env.args().map(word => "{word}")
   if words[0] != "gate" { return main.main() }
-  is_let_through = keeper.is_let_through() catch _ { false }
+
+  // A simulated pipe doesn't wake its reader when the writer is killed, so this stands in for the
+  // end of the input. test/start.sh kills real keepers.
+  is_let_through = tasks.limit_waits(1m, () => keeper.is_let_through()) catch _ { false }
   if is_let_through { act_out(words[3..]) } else { 126 }
 }
 

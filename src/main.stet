@@ -21,10 +21,8 @@ type Action =
   | gate(run: cli.File, command: cli.Rest)  // (internal) become a run's job
 
 data StartOptions {
-  grace: Grace = 10s,  // how long a cancel waits between SIGTERM and SIGKILL
+  grace: Duration = 10s,  // how long a cancel waits between SIGTERM and SIGKILL
 }
-
-type Grace = Duration where it >= 0s
 
 data WaitOptions {
   timeout: Duration?,  // give up after this long, such as 90s or 2h
@@ -49,7 +47,7 @@ fn show_status(run: Run) -> u8 {
   }
 
   state = run.state()
-  details = reports.details(run.receipt, state, run.spooled_bytes())
+  details = reports.details(run.receipt, state, run.spooled_bytes(state))
   Console.print(reports.headline(state))
   for line in details { Console.print(line) }
   state.exit_code()

@@ -2,6 +2,7 @@
 // offset of the first byte that hasn't been printed under that name.
 import error
 import io
+import ./offsets
 import ./runs { Run }
 
 pub type BookmarkName = Text where is_file_name(it), "has to be a name with no slash"
@@ -15,16 +16,18 @@ const turn_wait = 5s
 fn is_file_name(name: Str) -> Bool { not name.contains("/") and name is not "" | "." | ".." }
 
 pub fn print_all(run: Run) {
-  spool = run.open_spool()
-  print_range(spool, 0, spool.size())
+  spool = run.folder.open(runs.spool_file)
+  print_range(spool, 0, readable_end(run, spool))
 }
 
 pub fn print_onward(run: Run, name: BookmarkName) {
   // Bytes that a power failure could still take away are never marked as read.
-  claim before advance(_, _, _, end) { last io.File.size returned size and size == end }
-  claim before advance(_, _, start, _) { last load_offset returned offset and offset == start }
-  claim before io.Folder.sync(_, _) { io.File.size called }
-  claim before advance(_, _, _, _) { io.Folder.sync returned _ }
+  claim before advance(_, _, _, end) { last readable_end returned size and size == end }
+  claim before readable_end(_, _) { not sync_spool called }
+  claim before advance(_, _, _, _) { sync_spool returned _ }
+
+  // The read begins exactly where the bookmark was.
+  claim before advance(_, _, start, _) { last load_bookmark returned offset and offset == start }
 
   run.folder.make_folders("bookmarks/{name}")
   bookmark = run.folder.subfolder("bookmarks/{name}")
@@ -32,23 +35,44 @@ pub fn print_onward(run: Run, name: BookmarkName) {
     fail error.other("another read is using the bookmark {name}")
   }
 
-  start = load_offset(bookmark)
-  spool = run.open_spool()
-  end = spool.size()
-  if start > end {
+  start = load_bookmark(bookmark)
+  spool = run.folder.open(runs.spool_file)
+  end = readable_end(run, spool)
+  if start > spool.size() {
     fail error.other("{spool.name} has been cut short of the bookmark {name}")
   }
 
-  if start == end { return }
-  run.folder.sync(runs.spool_file)
+  // A bookmark is past `end` if it was moved before a power failure, which has lowered that.
+  if start >= end { return }
+  sync_spool(run)
   advance(bookmark, spool, start, end)
 }
+
+// Fails if the spool has been cut, so that a part isn't taken for the whole.
+fn readable_end(run: Run, spool: io.File) -> Size {
+  state = run.state()
+  end = run.spooled_bytes(state)
+  size = spool.size()
+  if size < end {
+    fail error.other("{spool.name} is damaged: it once had {end} bytes")
+  }
+
+  if state is :lost and size > end {
+    Log.line(
+      "later: what follows byte {end} of {spool.name} may not have survived the restart, and is left out"
+    )
+  }
+
+  end
+}
+
+fn sync_spool(run: Run) { run.folder.sync(runs.spool_file) }
 
 fn advance(bookmark: io.Folder, spool: io.File, start: Size, end: Size) {
   require start <= end
 
   // The bookmark only ever moves past bytes that have been printed, each once and in order.
-  claim before save_offset(_, offset) {
+  claim before offsets.save(_, _, offset) {
     every contents: List<u8> {
       if io.holds(spool.name, contents) and offset <= contents.size {
         start <= offset and io.printed() == contents[start..offset]
@@ -56,10 +80,10 @@ fn advance(bookmark: io.Folder, spool: io.File, start: Size, end: Size) {
     }
   }
 
-  claim if succeeds { save_offset(offset: end) returned _ }
+  claim if succeeds { offsets.save(offset: end) returned _ }
 
   print_range(spool, start, end)
-  save_offset(bookmark, end)
+  offsets.save(bookmark, offset_file, end)
 }
 
 fn print_range(spool: io.File, start: Size, end: Size) {
@@ -86,12 +110,4 @@ fn print_range(spool: io.File, start: Size, end: Size) {
   }
 }
 
-// A new bookmark is at the beginning.
-fn load_offset(bookmark: io.Folder) -> Size {
-  saved = bookmark.read(offset_file) catch io.Error { reason: :missing, .. } { return 0 }
-  parse_offset(saved) else fail error.other("{bookmark.name_of(offset_file)} is damaged")
-}
-
-fn parse_offset(saved: [u8]) -> Size? { Size.of(try (try saved.strip_suffix("\n")).to_int()) }
-
-fn save_offset(bookmark: io.Folder, offset: Size) { bookmark.save(offset_file, "{offset}\n") }
+fn load_bookmark(bookmark: io.Folder) -> Size { offsets.load(bookmark, offset_file) }

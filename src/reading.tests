@@ -49,6 +49,7 @@ test "each bookmark gives every line once, in order" (steps: Steps) {
         :read_everything => expect run_command("read q3") == CommandResult { stdout: printed }
         :reboot => {
           power_loss()
+          Processes.boot_count += 1
           is_alive = false
         }
       }
@@ -63,6 +64,18 @@ test "what a bookmark has passed survives a power failure, though the keeper had
     expect read_from("ann") == "one\n"
     power_loss()
     expect read_file("q3/output") == "one\n" and read_from("ann") == ""
+  })
+}
+
+test "zeros that a power failure has left in the spool aren't passed off as output" {
+  on_machine(() => {
+    start_job("say=one sleep=60")
+    wait(5s)
+    power_loss()
+    Processes.boot_count += 1
+    write_file("q3/output", concat(["one\n", [0, 0, 0, 0]]))
+    reading = run_command(each("read q3", "read q3 --bookmark ann"))
+    expect reading.stdout == "one\n" and reading.stderr.contains("left out")
   })
 }
 

@@ -4,6 +4,7 @@ import error
 import io
 import json { Json }
 import tasks
+import ./offsets
 import ./processes
 import ./records { Ending, Receipt }
 import ./states { Evidence, State }
@@ -11,6 +12,7 @@ import ./states { Evidence, State }
 pub const receipt_file = "receipt.json"
 pub const ending_file = "ending.json"
 pub const spool_file = "output"
+pub const synced_file = "output.synced"
 pub const lock_file = "keeper.lock"
 
 const poll_interval = 200ms
@@ -53,7 +55,13 @@ pub fn Run.wait_while(self, timeout: Duration, condition: pure fn(State) -> Bool
   }
 }
 
-pub fn Run.ending(self) -> Ending? { read_record<Ending>(@folder, ending_file) }
+pub fn Run.ending(self) -> Ending? {
+  ending = try read_record<Ending>(@folder, ending_file)
+
+  // The keeper may not have synced the file's name, and a reported ending mustn't vanish later.
+  @folder.sync() catch io.Error { reason: :read_only, .. } {}
+  ending
+}
 
 // The keeper takes the lock before it writes the receipt, and the system releases it however the
 // keeper ends. Those who only look share it, so they never take each other for a keeper.
@@ -65,18 +73,14 @@ fn Run.is_locked(self) -> Bool {
   false
 }
 
-pub fn Run.spooled_bytes(self) -> Size { @folder.open(spool_file).size() }
-
-// Fails if the spool has less than the ending says, so that a part isn't taken for the whole.
-pub fn Run.open_spool(self) -> io.File {
-  spool = @folder.open(spool_file)
-  if @ending() is some(ending) and spool.size() < ending.output_bytes {
-    fail error.other(
-      "{spool.name} is damaged: it had {ending.output_bytes} bytes when the run ended"
-    )
+// How much of the spool is known to be the job's output. After a power failure, the part that
+// hadn't been synced may read as zeros.
+pub fn Run.spooled_bytes(self, state: State) -> Size {
+  match state {
+    :finished(ending) => ending.output_bytes
+    :lost => offsets.load(@folder, synced_file)
+    :running | :orphaned | :abandoned | :unreachable => @folder.open(spool_file).size()
   }
-
-  spool
 }
 
 // Returns none only if the file is missing.

@@ -3,20 +3,24 @@
 import io
 import net
 import tasks
+import ./offsets
+import ./runs
 
 const chunk_bytes = 64 << 10  // as much as a pipe holds
 const sync_interval = 1s
 const full_disk_pause = 1s
 
 pub type Spool {
+  folder: read io.Folder,
   file: io.File,
   size: Size = 0,
   pub readonly synced_size: Size = 0,
   pub readonly has_lost_output: Bool = false,
 }
 
-// `file` has to be new and empty.
-pub fn Spool.new(take file: io.File) -> Spool { Spool { file } }
+pub fn Spool.create(folder: io.Folder) -> Spool {
+  Spool { folder, file: folder.create_new(runs.spool_file, replacing: none) }
+}
 
 // Returns when every writer has closed the pipe, or when this task is canceled.
 pub fn Spool.fill_from(edit self, pipe: net.ConnId) {
@@ -28,10 +32,7 @@ pub fn Spool.fill_from(edit self, pipe: net.ConnId) {
       :ok(_) => @add(chunk)
       :closed => break
       :timed_out | :canceled if not tasks.is_canceled() => {}
-      :timed_out | :canceled | :malformed => {
-        @sync()
-        return @give_up("the pipe wasn't read to its end")
-      }
+      :timed_out | :canceled | :malformed => return @give_up("the pipe wasn't read to its end")
     }
 
     if Clock.monotonic() - last_sync >= sync_interval {
@@ -62,11 +63,20 @@ fn Spool.needs_sync(self) -> Bool { @synced_size < @size and not @has_lost_outpu
 
 fn Spool.sync(edit self) {
   if not @needs_sync() { return }
-  tasks.uncanceled(forever, () => @file.sync()) catch e { return @give_up("{e}") }
+  tasks.uncanceled(forever, () => @file.sync()) catch e { return @lose_the_rest("{e}") }
   @synced_size = @size
+
+  // If this fails, the size that was saved before is still true.
+  tasks.uncanceled(forever, () => offsets.save(@folder, runs.synced_file, @size)) catch _ {}
 }
 
+// Keeps what has been written so far.
 fn Spool.give_up(edit self, reason: LogLine) {
+  @sync()
+  @lose_the_rest(reason)
+}
+
+fn Spool.lose_the_rest(edit self, reason: LogLine) {
   Log.line("the rest of the output is lost: {reason}")
   @has_lost_output = true
 }

@@ -6,8 +6,10 @@ with Fs, Disk, FileInfo, FileControl = FakeDisk.new(),
   Net = FakeStreams.new(),
   Log = FakeLog.new()
 
+data Spooled { synced_size: Size, has_lost_output: Bool }
+
 // The job prints "one " at once, "two " after a minute, and "three" after two.
-fn spool_job() -> Spool {
+fn spool_job() -> Spooled {
   steps: List<ScriptStep> = [
     :stdout("one "),
     :sleep(1m),
@@ -17,9 +19,11 @@ fn spool_job() -> Spool {
   ]
   Exec.register("job", Script { steps })
   :started(job) = exec.start("job", exec.Start { output: :pipe }) else panic("it has a script")
-  var spool = Spool.new(io.open_to_write("output") catch e { panic("{e}") })
+  folder = io.Folder.open_to_edit(".") catch e { panic("{e}") }
+  var spool = Spool.create(folder) catch e { panic("{e}") }
+  folder.sync() catch e { panic("{e}") }
   spool.fill_from(Exec.stream(job, :output) else panic("it's a pipe"))
-  spool
+  Spooled { synced_size: spool.synced_size, has_lost_output: spool.has_lost_output }
 }
 
 fn after(time: Duration, step: fn()) {
@@ -36,7 +40,7 @@ test "all of the output is durable at the end" {
 
 test "output is durable soon after the job falls silent" {
   _ = tasks.cancel_when(() => spool_job(), () => after(2s, () => Disk.restart(each(0..10))))
-  expect Fs.files["output"] == "one "
+  expect Fs.files["output"] == "one " and Fs.files["output.synced"] == "4\n"
 }
 
 test "a disk that's full for an hour loses nothing" {

@@ -57,6 +57,23 @@ expect_text unrunnable/output 'has no #! line'
 expect_exit 126 later gate nowhere touch slipped-through < /dev/null
 [ ! -e slipped-through ] || fail "the job ran without a receipt"
 
+# Whenever a starting keeper is killed, its gate goes too, and a job that began has a receipt.
+python3 - <<'PYTHON'
+import os, subprocess, time
+for n in range(100):
+    os.mkdir(f"killed{n}")
+    command = [os.environ["PROGRAM"], "keep", f"killed{n}", "touch", f"began{n}"]
+    keeper = subprocess.Popen(command, stdout=subprocess.DEVNULL)
+    time.sleep(n / 10_000)
+    keeper.kill()
+    keeper.wait()
+PYTHON
+has_no_gates() { ! grep -aqs 'gate.killed[0-9]' /proc/[0-9]*/cmdline; }
+eventually has_no_gates
+for n in $(seq 0 99); do
+  [ ! -e "began$n" ] || [ -e "killed$n/receipt.json" ] || fail "job $n ran without a receipt"
+done
+
 # Of several starts at once, exactly one runs its job.
 for n in 1 2 3 4 5 6; do (later start race sh -c "echo $n >> ran" 2> /dev/null && echo $n >> won) & done
 wait

@@ -1,0 +1,46 @@
+// Tries a kill of each process, a power failure and a full or failing disk at each step of a run.
+import server/scenarios { read_file, run_command, wait }
+import ./machine { SceneProcesses, on_machine, start_job }
+import ./processes { Processes }
+
+with scenarios, Processes = SceneProcesses {}
+
+test "whatever fails, no job runs without a receipt, and only a whole run is a success" {
+  on_machine(() => {
+    launch = simulate(() => {
+      started = run_command("start q3 job touch=began say=one sleep=2 say=two touch=ended")
+      wait(5s)
+      started
+    })
+
+    wait(3h)  // One of the faults makes a child hang for two hours.
+    code = run_command("status q3").exit_code
+    if read_file("q3/receipt.json") is none {
+      // Status may have seen a receipt that was never synced, before a power failure took it away.
+      expect code is 2 | 5
+      expect launch.exit_code != 0 and read_file("began") is none
+      return
+    }
+
+    expect code is 0 | 1 | 5  // It's never left running, or damaged.
+
+    // A simulated power failure doesn't change the boot's identifier, as a real one would.
+    Processes.boot_count += 1
+    expect run_command("status q3").exit_code == if code == 5 { 6 } else { code }
+    output = run_command("read q3").stdout
+    if code == 0 {
+      expect read_file("ended") is not none and output == "one\ntwo\n"
+    }
+
+    expect "one\ntwo\n".starts_with(output)
+  })
+}
+
+test "whatever fails during a cancel, the run isn't a success, and a second cancel ends it" {
+  on_machine(() => {
+    start_job("say=one sleep=86400")
+    _ = simulate(() => run_command("cancel q3"))
+    expect run_command("cancel q3").exit_code == 0
+    expect run_command("status q3").exit_code is 1 | 5
+  })
+}
