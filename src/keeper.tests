@@ -1,3 +1,4 @@
+import io
 import tasks
 import server/scenarios { CommandResult, power_loss, read_file, run_command, start_command, wait }
 import ./machine { SceneProcesses, headline, job_process, keeper_process, on_machine, start_job }
@@ -127,5 +128,24 @@ test "a keeper shrugs off a hangup and Ctrl-C" {
     start_job("sleep=10")
     keeper_process().signal(each(:hup, :int))
     expect run_command("wait q3").exit_code == 0
+  })
+}
+
+test "a cancel that the keeper can't carry out is reported, and can be repeated" {
+  on_machine(() => {
+    start_job("sleep=3600")
+    Processes.pids.answer_next(:failed(io.Error { path: "/proc", reason: :too_many }))
+    first = run_command("cancel q3")
+    expect first.exit_code == 3 and first.stderr.contains("keeper.log")
+    expect (read_file("q3/keeper.log") else "").contains("the job wasn't stopped")
+    expect run_command("cancel q3").stdout.starts_with("finished: canceled")
+  })
+}
+
+test "a cancel fails if the keeper can't be signaled" {
+  on_machine(() => {
+    start_job("sleep=3600")
+    Processes.signal.answer_next(:refused)
+    expect run_command("cancel q3").exit_code == 2 and headline().starts_with("running")
   })
 }

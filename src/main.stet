@@ -3,6 +3,7 @@ import cli
 import error
 import io
 import ./keeper
+import ./processes
 import ./reading
 import ./reports
 import ./runs { Run }
@@ -47,7 +48,8 @@ fn show_status(run: Run) -> u8 {
   }
 
   state = run.state()
-  details = reports.details(run.receipt, state, run.spooled_bytes(state))
+  is_job_alive = processes.is_alive(run.receipt.job)
+  details = reports.details(run.receipt, state, run.spooled_bytes(state), is_job_alive)
   Console.print(reports.headline(state))
   for line in details { Console.print(line) }
   state.exit_code()
@@ -89,6 +91,10 @@ fn cancel(run: Run) -> u8 {
 
   state = run.state()
   Console.print(reports.headline(state))
+  if state is :running {
+    Log.line("later: the run hasn't ended. Its keeper.log may say why")
+  }
+
   if state is :finished(_) | :abandoned | :lost { 0 } else { state.exit_code() }
 }
 

@@ -34,7 +34,12 @@ fn exit_phrase(exit: Exit) -> Text {
   }
 }
 
-pub fn details(receipt: Receipt, state: State, spooled_bytes: Size) -> List<Text> {
+pub fn details(
+  receipt: Receipt,
+  state: State,
+  spooled_bytes: Size,
+  is_job_alive: Bool,
+) -> List<Text> {
   var lines: List<Text> = [
     "command: {shlex.join(receipt.command)}",
     "pids:    job {receipt.job.pid}, keeper {receipt.keeper.pid}",
@@ -43,5 +48,11 @@ pub fn details(receipt: Receipt, state: State, spooled_bytes: Size) -> List<Text
 
   if state is :finished(ending) { lines.push("ended:   {ending.ended}") }
   lines.push("output:  {spooled_bytes.with_noun("byte", "bytes")}")
+  if state is :running and not is_job_alive {
+    lines.push(
+      "note:    the job has exited, but something holds its output open, or the disk is full"
+    )
+  }
+
   lines.map(line => printf.replace_control_chars(line))
 }

@@ -43,6 +43,8 @@ expect_text polite/output 'cleaned up'
 # What a job has left behind can be canceled after the job itself has exited.
 later start leftover sh -c 'sleep 60 & echo $! > leftover.pids'
 eventually grep -q '^State:.Z' "/proc/$(pid_of leftover job)/status"
+expect_exit 3 later status leftover
+expect_text out 'the job has exited, but something holds its output open'
 expect_exit 0 later cancel leftover
 expect_gone leftover.pids
 
