@@ -5,3 +5,9 @@ limits src/main.stet
   may read /proc
   may edit $1
   may run anything
+  only src/keeper may use exec.any_program
+
+  // Every signal goes through the check of a pid and its start time.
+  only src/stopping may use src/processes.Processes.signal
+  only src/processes may use ProcessControl
+  nobody may use Exec.signal

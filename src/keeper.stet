@@ -54,7 +54,15 @@ pub fn keep(run: Path, command: Words, grace: Duration) {
 
 fn keep_run(run: Path, command: Words, grace: Duration, signals: sockets.SignalQueue) {
   claim before open_gate(_) { save_receipt returned _ }
-  claim before save_ending(_, _) { Spool.fill_from returned _ and collect returned _ }
+
+  // The ending comes after the output, and has the exit that the system reported.
+  claim before save_ending(_, _) { Spool.fill_from returned _ }
+  claim before save_ending(_, ending) {
+    match ending.exit {
+      :code(code) => last exec.wait_for_end returned :exited(code)
+      :signal(signal) => last exec.wait_for_end returned :killed(signal)
+    }
+  }
 
   folder = io.Folder.open_to_edit(run)
   lock = folder.create_new(runs.lock_file, replacing: none)
