@@ -11,3 +11,17 @@
 3. Successive reads from a bookmark give me the spooled bytes in order, without gaps, whatever is killed in between.
 4. A process that only has my job's old number, or its keeper's, is never taken for either, and is never signaled.
 5. No job runs without a receipt, and a new run never overwrites an earlier one.
+
+## Other rules
+- The job gets the caller's working folder and variables, apart from those that begin with `STET_`. It has no input and no terminal.
+- Its standard output and standard error go to one spool, in the order that they were written.
+- The run folder is private to its user, and the folder above it has to exist.
+- A program that's missing or isn't executable is refused before the folder is made. One that fails to load later ends the run with code 126 or 127, and the reason is in the spool.
+- While the disk is full, the keeper waits for room, which holds the job back. After any other disk error the job runs on, the rest of its output is dropped, and the run isn't a success.
+- Output is synced within about a second of a pause, or every second while it flows. A lost run is read only as far as `output.synced` says, with a warning if `output` has more.
+- An orphan's output is no longer spooled, and its next write gets SIGPIPE. `wait` lasts until the orphan has gone. Only the job's own process counts for that, and not its children.
+- A run whose folder is seen from another machine, with no keeper holding the lock, is called lost.
+- A cancel reaches the job's session and its descendants. It misses a daemon that has left both, and what an orphan forks just as its last known process dies. If such a process holds the output open, the keeper gives up on it after 5 seconds.
+- SIGTERM to the keeper, as at a shutdown, is a cancel. It ignores SIGHUP and SIGINT.
+- A bookmark begins at the first byte, and its name is any file name. A read that fails or is cut off leaves it where it was. Bytes count as read once they've been written to standard output, even if a pipe's reader then drops them.
+- Reads of one bookmark take turns, and one that has waited 5 seconds is refused.
