@@ -1,6 +1,7 @@
-// Tries a kill of each process, a power failure and a full or failing disk at each step of a run.
+// Tries a kill of each process, a power failure, a full or failing disk and a failed read of /proc
+// at each step of a run.
 import server/scenarios { read_file, run_command, wait }
-import ./machine { SceneProcesses, on_machine, start_job }
+import ./machine { SceneProcesses, job_process, keeper_process, on_machine, start_job }
 import ./processes { Processes }
 
 with scenarios, Processes = SceneProcesses {}
@@ -42,5 +43,39 @@ test "whatever fails during a cancel, the run isn't a success, and a second canc
     _ = simulate(() => run_command("cancel q3"))
     expect run_command("cancel q3").exit_code == 0
     expect run_command("status q3").exit_code is 1 | 5
+  })
+}
+
+fn start_long_job(is_orphan: Bool) {
+  start_job("say=one sleep=86400")
+  wait(5s)
+  if is_orphan { keeper_process().signal(:kill) }
+  wait(1s)
+}
+
+test "whichever read fails, a live job is reported as alive, or not at all" {
+  on_machine(() => {
+    is_orphan = each(false, true)
+    command = each("status q3", "wait q3 --timeout 300ms")
+    start_long_job(is_orphan)
+    report = simulate(only: [:error], () => run_command(command))
+    if report.exit_code == 2 {
+      expect report.stdout == "" and report.stderr != ""
+    } else if is_orphan {
+      expect report.exit_code == 4 and report.stdout.starts_with("orphaned:")
+    } else {
+      expect report.exit_code == 3 and report.stdout.starts_with("running:")
+    }
+  })
+}
+
+test "whichever read or signal fails, a cancel exits with 0 only once the job has gone" {
+  on_machine(() => {
+    is_orphan = each(false, true)
+    start_long_job(is_orphan)
+    first = simulate(only: [:error], () => run_command("cancel q3"))
+    if first.exit_code == 0 { expect job_process().exit_code() is not none }
+
+    expect run_command("cancel q3").exit_code == 0 and job_process().exit_code() is not none
   })
 }

@@ -2,6 +2,7 @@
 // another, so a gate that's let through acts out its command instead.
 import io
 import json
+import sim
 import tasks
 import unix
 import server/scenarios { HostProcess, process_with_pid, read_file, run_command }
@@ -10,17 +11,23 @@ import ./main
 import ./processes { Processes, Sighting }
 import ./records { Pid, ProcessId, Receipt }
 
-// Shows the scene's processes. Each started at the tick that equals its pid.
+// Shows the scene's processes. Each started at the tick that equals its pid. In a simulation, any
+// operation may fail.
 pub shared type SceneProcesses { pub boot_count: Int = 1 }
 
 pub SceneProcesses is Processes {
-  fn boot_id(self) -> Text fails io.Error { "boot-{@boot_count}" }
+  fn boot_id(self) -> Text fails io.Error {
+    if sim.should_fail("boot_id") { fail io.error("/proc", :too_many) }
+    "boot-{@boot_count}"
+  }
 
   fn pids(self) -> Processes.pids {
+    if sim.should_fail("pids") { return :failed(io.error("/proc", :too_many)) }
     :listed(List.filled_by(100, n => unix.first_child_pid + n).filter_map(pid => Pid.of(pid)))
   }
 
   fn signal(self, id: ProcessId, kind: unix.SignalKind) -> Processes.signal {
+    if sim.should_fail("signal") { return :refused }
     if id.start_time == id.pid and ProcessControl.signal(id.pid, kind) is :done {
       :sent
     } else {
@@ -30,6 +37,7 @@ pub SceneProcesses is Processes {
 
   fn look(self, pid: Pid) -> Sighting? fails io.Error {
     if not Process.is_alive(pid) { return none }
+    if sim.should_fail("look") { fail io.error("/proc", :too_many) }
     Sighting { id: ProcessId { pid, start_time: pid }, parent: 1, session: pid, has_exited: false }
   }
 }
