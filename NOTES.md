@@ -11,6 +11,7 @@
 3. Successive reads from a bookmark give me the spooled bytes in order, without gaps, whatever is killed in between.
 4. A process that only has my job's old number, or its keeper's, is never taken for either, and is never signaled.
 5. No job runs without a receipt, and a new run never overwrites an earlier one.
+6. A failure to read /proc never has my live job called abandoned or lost, or lets `cancel` exit with 0 while it runs.
 
 ## Other rules
 - The job gets the caller's working folder and variables, apart from those that begin with `STET_`. It has no input and no terminal.
@@ -20,6 +21,7 @@
 - While the disk is full, the keeper waits for room, which holds the job back. After any other disk error the job runs on, the rest of its output is dropped, and the run isn't a success.
 - Output is synced within about a second of a pause, or every second while it flows. A lost run is read only as far as `output.synced` says, with a warning if `output` has more.
 - An orphan's output is no longer spooled, and its next write gets SIGPIPE. `wait` lasts until the orphan has gone. Only the job's own process counts for that, and not its children.
+- Where /proc hides other users' processes (`hidepid`), a job that has changed its user, as under `sudo`, can't be told from a stranger who has its old pid. So it can't be canceled, and without a keeper the run is unreachable until that pid is free.
 - A run whose folder is seen from another machine, with no keeper holding the lock, is called lost.
 - A cancel reaches the job's session and its descendants. It misses a daemon that has left both, and what an orphan forks just as its last known process dies. If such a process holds the output open, the keeper gives up on it after 5 seconds.
 - SIGTERM to the keeper, as at a shutdown, is a cancel. It ignores SIGHUP and SIGINT.

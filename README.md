@@ -26,7 +26,7 @@ The folder must not exist yet, and options go before it. To forget a run that's 
 | orphaned | 4 | The keeper has died, and the job is alive. It can still be canceled |
 | abandoned | 5 | Both have gone, and nobody saw how the job ended |
 | lost | 6 | The machine has restarted, and there's no ending |
-| unreachable | 7 | The keeper has died, and the job was started in another container |
+| unreachable | 7 | The keeper has died, and the job was started in another container, or /proc hides the process that has its pid |
 
 `cancel` exits with 0 once the run is finished, abandoned or lost. That doesn't mean that the job succeeded.
 

@@ -48,8 +48,8 @@ fn show_status(run: Run) -> u8 {
   }
 
   state = run.state()
-  is_job_alive = processes.is_alive(run.receipt.job)
-  details = reports.details(run.receipt, state, run.spooled_bytes(state), is_job_alive)
+  has_job_exited = processes.presence(run.receipt.job) is :gone
+  details = reports.details(run.receipt, state, run.spooled_bytes(state), has_job_exited)
   Console.print(reports.headline(state))
   for line in details { Console.print(line) }
   state.exit_code()

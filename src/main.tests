@@ -1,8 +1,11 @@
 // Runs the real main on run folders that are written by hand, which also pins down their format.
-import server/scenarios { CommandResult, remove_file, run_command, write_file }
+import unix { FakeProcess }
+import server/scenarios { CommandResult, remove_file, run_command, start_command, write_file }
 import ./processes
 
-with scenarios, processes.Processes = processes.Linux {}
+with scenarios,
+  Process, ProcessControl = FakeProcess.new(),
+  processes.Processes = processes.Linux {}
 
 const receipt = """
   \{"command":["sh","-c","make all"],"started":"2027-01-05T10:00:00Z",
@@ -104,5 +107,29 @@ test "a folder without a receipt isn't a run" {
 
     expect run_command("status q4")
       == CommandResult { exit_code: 2, stderr: "later: \"q4\": no such file or folder\n" }
+  })
+}
+
+test "whichever file operation fails, a live orphan isn't given up for gone" {
+  with_old_run(() => {
+    write_process(start_time: 500)
+    Process.live_pids = [77]
+
+    // This orphan never dies, so `wait` and `cancel` can only fail, or still be waiting.
+    command = each("status q3", "wait q3", "cancel q3")
+    patience = if command == "status q3" { 1m } else { 300ms }
+    code = simulate(only: [:error], () => start_command(command).wait_for_exit(patience))
+    expect code == 2 or if command == "status q3" { code == 4 } else { code is none }
+  })
+}
+
+test "an orphan that /proc hides is unreachable, and its output and ending can still be read" {
+  with_old_run(() => {
+    Process.live_pids = [77]
+    expect_status(7, "unreachable:")
+    expect run_command("cancel q3").exit_code == 7
+    expect run_command("read q3") == CommandResult { stdout: "hello\n" }
+    write_ending(`{"code":0}`)
+    expect_status(0, "finished: succeeded")
   })
 }

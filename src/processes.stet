@@ -7,12 +7,16 @@ import ./records { Pid, ProcessId, Scope }
 // A process as it was at one moment. One that has exited is seen until its parent collects it.
 pub data Sighting { id: ProcessId, parent: Int, session: Int, has_exited: Bool }
 
+// Whether a process is still at work. If /proc hides the one that has its pid, there's no telling.
+pub type Presence = alive | gone | hidden
+
 pub port Processes {
   boot_id() -> Text fails io.Error
 
   pids() within forever -> listed(List<Pid>) | failed(io.Error)
 
-  // Returns none if no process has this pid, or if it's another user's and /proc hides it.
+  // Returns none only if no process has this pid. Fails with :denied if /proc hides it, as it may
+  // if it's another user's, or is setuid.
   look(pid: Pid) -> Sighting? fails io.Error
 
   // Reaches only the process that has both this pid and this start time.
@@ -22,15 +26,20 @@ pub port Processes {
 default Processes = Linux {}
 
 pub fn current_scope() -> Scope {
-  Scope { boot_id: Processes.boot_id(), init_start_time: Processes.look(1)?.id.start_time }
+  Scope { boot_id: Processes.boot_id(), init_start_time: look_unless_hidden(1)?.id.start_time }
 }
 
+// Leaves out the processes that /proc hides.
 pub fn scan() -> List<Sighting> {
   match Processes.pids() {
-    :listed(pids) => pids.filter_map(pid => Processes.look(pid))
+    :listed(pids) => pids.filter_map(pid => look_unless_hidden(pid))
     :failed(e) => fail e
     :timed_out | :canceled | :malformed => fail error.other("the listing of /proc was interrupted")
   }
+}
+
+fn look_unless_hidden(pid: Pid) -> Sighting? {
+  Processes.look(pid) catch io.Error { reason: :denied, .. } { none }
 }
 
 // Only for this process, or a child that it hasn't collected, whose pid can't have been reused.
@@ -47,7 +56,10 @@ pub fn find(id: ProcessId) -> Sighting? {
   if seen.id == id { seen } else { none }
 }
 
-pub fn is_alive(id: ProcessId) -> Bool { find(id) is some(seen) and not seen.has_exited }
+pub fn presence(id: ProcessId) -> Presence {
+  found = find(id) catch io.Error { reason: :denied, .. } { return :hidden }
+  if found is some(seen) and not seen.has_exited { :alive } else { :gone }
+}
 
 pub data Linux {}
 
@@ -64,8 +76,9 @@ pub Linux is Processes {
   fn look(self, pid: Pid) -> Sighting? fails io.Error {
     path: Path = "/proc/{pid}/stat"
     stat = read_proc_file(path) catch e {
-      // A process that ends between the open and the read gives an error of no particular kind.
-      if e.reason is :missing | :denied or not io.exists(path) { return none }
+      // No error proves that the process has gone, so ask the system without going through /proc.
+      if not Process.is_alive(pid) { return none }
+      if e.reason is :missing { fail io.error(path, :denied) }  // as under hidepid=2
       fail e
     }
 
@@ -92,6 +105,8 @@ fn read_proc_file(path: Path) -> List<u8> {
     :failed(reason) => fail file.error(reason)
   }
 
+  // Part of a boot's identifier or of a start time would pass for another one.
+  if not line.ends_with("\n") { fail file.error(:invalid) }
   line
 }
 

@@ -1,4 +1,5 @@
 import system { FakeDisk }
+import unix { FakeProcess }
 
 fn stat_line(name: Str, state: Str = "S", thread_count: Int = 1) -> Text {
   "77 ({name}) {state} 70 71 72 0 -1 4194304 98 0 1 0 0 0 0 0 20 0 {thread_count} 0 23115 3133440 381\n"
@@ -13,7 +14,9 @@ fn proc_files() -> FakeDisk {
   disk
 }
 
-with Fs, Disk, FileInfo, FileControl = proc_files(), Processes = Linux {}
+with Fs, Disk, FileInfo, FileControl = proc_files(),
+  Process, ProcessControl = FakeProcess { live_pids: [77] },
+  Processes = Linux {}
 
 test "a process can't disguise itself by its name" (name: Text) {
   expected = Sighting { id: job, parent: 70, session: 72, has_exited: false }
@@ -26,20 +29,48 @@ test "a line that's cut short isn't read" {
 }
 
 test "a process with the same pid and another start time isn't the job" {
-  expect is_alive(job)
-  expect not is_alive(ProcessId { ..job, start_time: 23114 })
-  expect not is_alive(ProcessId { ..job, pid: 78 })
+  expect presence(job) is :alive
+  expect presence(ProcessId { ..job, start_time: 23114 }) is :gone
+  expect presence(ProcessId { ..job, pid: 78 }) is :gone
 }
 
 test "a zombie isn't alive, unless it still has threads" {
   Fs.files["/proc/77/stat"] = copy stat_line("sleep", "Z").bytes
-  expect not is_alive(job)
+  expect presence(job) is :gone
   Fs.files["/proc/77/stat"] = copy stat_line("sleep", "Z", 3).bytes
-  expect is_alive(job)
+  expect presence(job) is :alive
 }
 
 test "the scope has the boot, and the start of process 1 if that can be seen" {
   expect current_scope() == Scope { boot_id: "boot-1", init_start_time: none }
   Fs.files["/proc/1/stat"] = copy stat_line("init").replace("77", "1").bytes
   expect current_scope() == Scope { boot_id: "boot-1", init_start_time: 23115 }
+}
+
+test "a process that /proc hides hasn't gone, and doesn't spoil a scan" {
+  reason = each(system.FsError.denied, :missing)
+  Disk.read_at.answer_next(:failed(reason))
+  expect presence(job) is :hidden
+  Disk.read_at.answer_next(:failed(reason))
+  expect scan().is_empty()
+}
+
+test "a failed read is an error, unless the process ended just then" {
+  Disk.read_at.answer_next(:failed(each(:other, :too_many, :busy)))
+  expect presence(job) fails _
+
+  Process.live_pids = []
+  Disk.read_at.answer_next(:failed(:other))
+  expect presence(job) is :gone
+}
+
+test "a read that stops early isn't taken for another process" {
+  line = stat_line("sleep")
+  Fs.files["/proc/77/stat"] = copy line.bytes[..each(0..line.size)]
+  expect presence(job) fails _
+}
+
+test "a read that stops early isn't taken for another boot" {
+  Fs.files["/proc/sys/kernel/random/boot_id"] = copy each("", "boot").bytes
+  expect current_scope() fails _
 }

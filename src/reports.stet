@@ -13,7 +13,7 @@ pub fn headline(state: State) -> Text {
       "orphaned: the job is alive, but its keeper has died, so no ending will be recorded"
     :abandoned => "abandoned: the keeper and the job have gone, and no ending was recorded"
     :lost => "lost: it was started in another boot, and no ending was recorded"
-    :unreachable => "unreachable: the keeper has died, and the job was started in another container"
+    :unreachable => "unreachable: the keeper has died, and the job was started in another container, or /proc hides it"
   }
 }
 
@@ -38,7 +38,7 @@ pub fn details(
   receipt: Receipt,
   state: State,
   spooled_bytes: Size,
-  is_job_alive: Bool,
+  has_job_exited: Bool,
 ) -> List<Text> {
   var lines: List<Text> = [
     "command: {shlex.join(receipt.command)}",
@@ -48,7 +48,7 @@ pub fn details(
 
   if state is :finished(ending) { lines.push("ended:   {ending.ended}") }
   lines.push("output:  {spooled_bytes.with_noun("byte", "bytes")}")
-  if state is :running and not is_job_alive {
+  if state is :running and has_job_exited {
     lines.push(
       "note:    the job has exited, but something holds its output open, or the disk is full"
     )

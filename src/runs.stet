@@ -38,7 +38,7 @@ pub fn Run.state(self) -> State {
     is_locked,
     started_in: @receipt.scope,
     seen_from: processes.current_scope(),
-    has_matching_process: processes.is_alive(@receipt.job),
+    job: processes.presence(@receipt.job),
   })
 }
 

@@ -1,4 +1,5 @@
 // Works out a run's state from what can be seen of it. It uses no ports.
+import ./processes { Presence }
 import ./records { Ending, Scope }
 
 pub type State =
@@ -7,15 +8,15 @@ pub type State =
   | orphaned          // The keeper has died, but the job is alive.
   | abandoned         // Both have gone, and left no ending.
   | lost              // The machine has restarted, and there's no ending.
-  | unreachable       // The keeper has died, and the job's pid belongs to another container.
+  | unreachable       // The keeper has died, and the job is in another container, or hidden.
 
 pub data Evidence {
   ending: Ending?,
   is_locked: Bool,
   started_in: Scope,
   seen_from: Scope,
-  // Whether a live process has the job's pid and start time. In another scope that's a coincidence.
-  has_matching_process: Bool,
+  // This goes by the job's pid and start time. In another scope, a match is a coincidence.
+  job: Presence,
 }
 
 pub fn judge(evidence: Evidence) -> State {
@@ -28,9 +29,8 @@ pub fn judge(evidence: Evidence) -> State {
   claim (result is :running) == (evidence.ending is none and evidence.is_locked)
   spec is_unkept = evidence.ending is none and not evidence.is_locked
   spec is_same_scope = evidence.started_in == evidence.seen_from
-  claim (result is :orphaned) == (is_unkept and is_same_scope and evidence.has_matching_process)
-  claim (result is :abandoned)
-    == (is_unkept and is_same_scope and not evidence.has_matching_process)
+  claim (result is :orphaned) == (is_unkept and is_same_scope and evidence.job is :alive)
+  claim (result is :abandoned) == (is_unkept and is_same_scope and evidence.job is :gone)
   claim (result is :lost)
     == (is_unkept and evidence.started_in.boot_id != evidence.seen_from.boot_id)
 
@@ -38,7 +38,11 @@ pub fn judge(evidence: Evidence) -> State {
   if evidence.is_locked { return :running }
   if evidence.started_in.boot_id != evidence.seen_from.boot_id { return :lost }
   if evidence.started_in != evidence.seen_from { return :unreachable }
-  if evidence.has_matching_process { :orphaned } else { :abandoned }
+  match evidence.job {
+    :alive => :orphaned
+    :gone => :abandoned
+    :hidden => :unreachable
+  }
 }
 
 pub fn State.is_active(self) -> Bool { self is :running | :orphaned }

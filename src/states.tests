@@ -10,19 +10,21 @@ const clean = Ending {
   is_output_complete: true,
 }
 
-fn unended(is_locked: Bool, seen_from: Scope, has_matching_process: Bool) -> State {
-  judge(Evidence { ending: none, is_locked, started_in: here, seen_from, has_matching_process })
+fn unended(is_locked: Bool, seen_from: Scope, job: Presence) -> State {
+  judge(Evidence { ending: none, is_locked, started_in: here, seen_from, job })
 }
 
 test unended {
-  true, here, true           => :running
-  true, here, false          => :running
-  true, container, false     => :running
-  false, here, true          => :orphaned
-  false, here, false         => :abandoned
-  false, after_reboot, false => :lost
-  false, after_reboot, true  => :lost
-  false, container, true     => :unreachable
+  true, here, :alive          => :running
+  true, here, :hidden         => :running
+  true, here, :gone           => :running
+  true, container, :gone      => :running
+  false, here, :alive         => :orphaned
+  false, here, :gone          => :abandoned
+  false, here, :hidden        => :unreachable
+  false, after_reboot, :gone  => :lost
+  false, after_reboot, :alive => :lost
+  false, container, :alive    => :unreachable
 }
 
 test "an ending stands, whatever else is seen" (evidence: Evidence) {

@@ -105,7 +105,7 @@ test "no stranger is signaled, however pids are reused" (events: List<Event>, ig
   Processes.events = events
   stop_job(job, here, 100ms)
   expect Processes.received.all(((entry, _)) => entry.is_ours)
-  expect not processes.is_alive(job)
+  expect processes.presence(job) is :gone
 }
 
 test "strangers who take over the job's pid and session at any moment are spared" {
