@@ -36,13 +36,20 @@ pub fn stop_job(job: ProcessId, scope: Scope, grace: Duration) {
   began = Clock.monotonic()
   var was_empty = false
   loop {
-    members = survey(members)
-    is_empty = members.all(member => member.has_exited)
+    waited = Clock.monotonic() - began
+    is_overdue = waited > grace + kill_wait
+    is_empty = {
+      members = survey(members)
+      members.all(member => member.has_exited)
+    } catch e {
+      // If the job's own process has gone by now, no later cancel could find the rest.
+      if is_overdue { fail e }
+      false
+    }
+
     if is_empty and was_empty { return }
     was_empty = is_empty
-
-    waited = Clock.monotonic() - began
-    if not is_empty and waited > grace + kill_wait {
+    if not is_empty and is_overdue {
       fail error.other("some of the job's processes couldn't be killed")
     }
 
@@ -90,12 +97,14 @@ fn gather(leader: Sighting) -> List<Sighting> {
 fn survey(known: [Sighting]) -> List<Sighting> {
   claim before processes.find(_) { processes.scan returned _ }
 
-  everyone = processes.scan()
+  var everyone = processes.scan()
   var witnesses = List<Sighting>()
   for member in known {
-    if processes.find(member.id) is some(now) and now.session == member.session {
-      witnesses.push(member)
-    }
+    now = processes.find(member.id) else continue
+    if now.session == member.session { witnesses.push(member) }
+
+    // A scan skips a process that it can't read, which mustn't lose a member.
+    if not everyone.any(process => process.id == now.id) { everyone.push(now) }
   }
 
   members_among(everyone, known, witnesses)

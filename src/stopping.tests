@@ -1,6 +1,7 @@
 // Runs `stop_job` against a model of Linux's process table, which has so few pids that they're soon
 // reused, and which changes between any two calls.
 import io
+import sim
 import ./records { Pid }
 
 type FewPids = Int where 2 <= it <= 6
@@ -20,6 +21,7 @@ shared type Table {
   events: List<Event> = [],
   tick: Int = 0,
   is_unkillable: Bool = false,
+  hidden_pid: Int? = none,
   received: List<(Entry, unix.SignalKind)> = [],
 }
 
@@ -66,15 +68,21 @@ fn Table.play_next_event(edit self) {
 }
 
 Table is Processes {
-  fn boot_id(self) -> Text fails io.Error { "boot-1" }
+  fn boot_id(self) -> Text fails io.Error {
+    if sim.should_fail("boot_id") { fail io.error("/proc", :too_many) }
+    "boot-1"
+  }
 
   fn pids(edit self) -> Processes.pids {
     @play_next_event()
+    if sim.should_fail("pids") { return :failed(io.error("/proc", :too_many)) }
     :listed(@entries.keys().filter_map(pid => Pid.of(pid)))
   }
 
   fn look(edit self, pid: Pid) -> Sighting? fails io.Error {
     @play_next_event()
+    if sim.should_fail("look") { fail io.error("/proc", :too_many) }
+    if @entries.has(pid) and @hidden_pid == pid { fail io.error("/proc", :denied) }
     @entries.get(pid)?.seen
   }
 
@@ -82,7 +90,7 @@ Table is Processes {
     @play_next_event()
     entry = copy @entries.get(id.pid) else return :gone
     if entry.seen.id != id { return :gone }
-    if @is_unkillable { return :refused }
+    if @is_unkillable or sim.should_fail("signal") { return :refused }
     @received.push((entry, kind))
     if kind is :kill or (kind is :term and not entry.ignores_term) { @remove(id.pid) }
     :sent
@@ -138,4 +146,58 @@ test "a job that can't be killed is reported" {
   add_job()
   Processes.is_unkillable = true
   expect stop_job(job, here, 1s) fails _
+}
+
+fn add_stubborn_child() {
+  Processes.add(3, parent: 2, session: 2, is_ours: true, ignores_term: true)
+}
+
+fn try_to_stop(grace: Duration) -> Bool {
+  stop_job(job, here, grace) catch _ { return false }
+  true
+}
+
+// Once the job's own process has gone, nothing would lead a second cancel to its child.
+test "whichever read of /proc fails, a stop that has begun goes on to kill the job's child" {
+  add_job()
+  add_stubborn_child()
+  is_stopped = simulate(only: [:error], () => try_to_stop(grace: 100ms))
+  if is_stopped or not Processes.received.is_empty() { expect Processes.entries.is_empty() }
+}
+
+test "a known child that /proc comes to hide is killed, or else reported" {
+  add_job()
+  add_stubborn_child()
+  is_unkillable = each(false, true)
+  (is_stopped, _) = tasks.all(
+    () => try_to_stop(grace: 10s),
+    () => {
+      _ = tasks.sleep(1s)
+      Processes.hidden_pid = 3
+      Processes.is_unkillable = is_unkillable
+    },
+  )
+
+  expect is_stopped == not is_unkillable and Processes.entries.has(3) == is_unkillable
+}
+
+test "a known member that one scan misses isn't forgotten" {
+  add_job()
+  leader = Processes.entries[2].seen
+  Processes.pids.answer_next(:listed([]))
+  expect survey([leader]) == [leader]
+}
+
+test "a job that /proc hides isn't reported as stopped" {
+  add_job()
+  Processes.hidden_pid = 2
+  expect stop_job(job, here, 1s) fails _
+}
+
+test "a stranger that /proc hides doesn't get in the way" {
+  add_job()
+  Processes.add(6, parent: 1, session: 6, is_ours: false)
+  Processes.hidden_pid = 6
+  stop_job(job, here, 1s)
+  expect pids_sent(:term) == [2]
 }
