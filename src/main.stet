@@ -79,6 +79,12 @@ fn print_output(run: Run, bookmark: reading.BookmarkName?) -> u8 {
 
 // Exits with 0 once nothing is running, however the run ended.
 fn cancel(run: Run) -> u8 {
+  claim if succeeds and result == 0 {
+    last Run.ending returned some(_)
+      or (run.was_lock_free()
+        and (processes.was_seen_gone(run.receipt.job) or run.was_other_boot_seen()))
+  }
+
   receipt = run.receipt
   if run.state() is :running {
     stopping.ask_keeper(receipt.keeper, receipt.scope)

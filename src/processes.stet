@@ -26,6 +26,17 @@ pub port Processes {
 default Processes = Linux {}
 
 pub fn current_scope() -> Scope {
+  claim if succeeds {
+    last Processes.boot_id returned boot_id and boot_id == result.boot_id
+  }
+
+  claim if succeeds {
+    (last Processes.look(pid) returned init
+        and pid == 1
+        and result.init_start_time == init?.id.start_time)
+      or (result.init_start_time is none and Processes.look failed io.Error { reason: :denied, .. })
+  }
+
   Scope { boot_id: Processes.boot_id(), init_start_time: look_unless_hidden(1)?.id.start_time }
 }
 
@@ -56,7 +67,24 @@ pub fn find(id: ProcessId) -> Sighting? {
   if seen.id == id { seen } else { none }
 }
 
+// A look at its pid found nobody, somebody else, or only its remains. A failed look doesn't count.
+pub spec fn was_seen_gone(id: ProcessId) -> Bool {
+  any Processes.look(pid) returned found { pid == id.pid and not shows_alive(found, id) }
+}
+
+spec fn shows_alive(found: Sighting?, id: ProcessId) -> Bool {
+  found is some(seen) and seen.id == id and not seen.has_exited
+}
+
 pub fn presence(id: ProcessId) -> Presence {
+  claim if succeeds {
+    match result {
+      :alive => last Processes.look returned seen and shows_alive(seen, id)
+      :gone => was_seen_gone(id)
+      :hidden => Processes.look(id.pid) failed io.Error { reason: :denied, .. }
+    }
+  }
+
   found = find(id) catch io.Error { reason: :denied, .. } { return :hidden }
   if found is some(seen) and not seen.has_exited { :alive } else { :gone }
 }
@@ -74,6 +102,8 @@ pub Linux is Processes {
   }
 
   fn look(self, pid: Pid) -> Sighting? fails io.Error {
+    claim if succeeds and result is none { Process.is_alive(pid) returned false }
+
     path: Path = "/proc/{pid}/stat"
     stat = read_proc_file(path) catch e {
       // No error proves that the process has gone, so ask the system without going through /proc.

@@ -5,7 +5,7 @@ import io
 import json { Json }
 import tasks
 import ./offsets
-import ./processes
+import ./processes { Processes }
 import ./records { Ending, Receipt }
 import ./states { Evidence, State }
 
@@ -20,6 +20,14 @@ const poll_interval = 200ms
 pub type Run { pub readonly folder: io.Folder, pub readonly receipt: Receipt }
 
 pub fn Run.open(path: Path) -> Run {
+  claim if succeeds {
+    any io.Folder.read(from, name, _) returned contents {
+      identical(from, result.folder)
+        and name == receipt_file
+        and json.decode_saved<Receipt>(contents) == result.receipt
+    }
+  }
+
   folder = io.Folder.open_to_edit(path)
   receipt = read_record<Receipt>(folder, receipt_file)
     else fail error.other("{path} has no receipt, so no job has been started there")
@@ -30,7 +38,25 @@ pub fn Run.state(self) -> State {
   // The keeper writes the ending before it lets go of the lock. So the lock has to be tried first,
   // or a run that finished between the two looks would seem to have been abandoned.
   claim before Run.ending(_) { Run.is_locked called }
+  claim Run.is_locked.calls.size <= 1
   claim if succeeds and result is :finished(ending) { last Run.ending returned some(ending) }
+
+  // The state is judged from what has just been seen of this run.
+  claim if succeeds { last states.judge returned state and state == result }
+  claim before states.judge(evidence) {
+    (last Run.ending returned ending and ending == evidence.ending)
+      and (if evidence.is_locked { @was_lock_busy() } else { @was_lock_free() })
+      and evidence.started_in == @receipt.scope
+      and (last processes.current_scope returned scope and scope == evidence.seen_from)
+      and (last processes.presence(id) returned job and id == @receipt.job and job == evidence.job)
+  }
+
+  // A run is only given up on proof, and never because something couldn't be read.
+  claim if succeeds and result is :abandoned {
+    @was_lock_free() and processes.was_seen_gone(@receipt.job)
+  }
+
+  claim if succeeds and result is :lost { @was_lock_free() and @was_other_boot_seen() }
 
   is_locked = @is_locked()
   states.judge(Evidence {
@@ -40,6 +66,25 @@ pub fn Run.state(self) -> State {
     seen_from: processes.current_scope(),
     job: processes.presence(@receipt.job),
   })
+}
+
+// Whether `file` came from opening this name in the run's folder.
+pub spec fn Run.has_opened(self, name: Str, file: io.File) -> Bool {
+  any io.Folder.open(folder, asked) returned opened {
+    identical(folder, @folder) and asked == name and identical(opened, file)
+  }
+}
+
+pub spec fn Run.was_lock_free(self) -> Bool {
+  any io.File.lock(file, _, _) returned _ { @has_opened(lock_file, file) }
+}
+
+spec fn Run.was_lock_busy(self) -> Bool {
+  any io.File.lock(file, _, _) failed e { @has_opened(lock_file, file) and e.reason is :busy }
+}
+
+pub spec fn Run.was_other_boot_seen(self) -> Bool {
+  any Processes.boot_id() returned boot_id { boot_id != @receipt.scope.boot_id }
 }
 
 // Returns the state once it no longer meets the condition, or as it is when the time is up.
@@ -56,6 +101,18 @@ pub fn Run.wait_while(self, timeout: Duration, condition: pure fn(State) -> Bool
 }
 
 pub fn Run.ending(self) -> Ending? {
+  claim before io.Folder.read(folder, name, _) {
+    identical(folder, @folder) and name == ending_file
+  }
+
+  claim if succeeds and result is some(recorded) {
+    any io.Folder.read(_, _, _) returned contents {
+      json.decode_saved<Ending>(contents) == recorded
+    }
+  }
+
+  claim if succeeds and result is none { io.Folder.read failed io.Error { reason: :missing, .. } }
+
   ending = try read_record<Ending>(@folder, ending_file)
 
   // The keeper may not have synced the file's name, and a reported ending mustn't vanish later.
@@ -66,9 +123,10 @@ pub fn Run.ending(self) -> Ending? {
 // The keeper takes the lock before it writes the receipt, and the system releases it however the
 // keeper ends. Those who only look share it, so they never take each other for a keeper.
 fn Run.is_locked(self) -> Bool {
-  @folder.open(lock_file).lock(0s, shared: true) catch io.Error { reason: :busy, .. } {
-    return true
-  }
+  claim before io.File.lock(_, wait, is_shared) { wait == 0s and is_shared }
+
+  file = @folder.open(lock_file)
+  file.lock(0s, shared: true) catch io.Error { reason: :busy, .. } { return true }
 
   false
 }
