@@ -113,6 +113,22 @@ fn command_words(rest: cli.Rest) -> keeper.Words {
 }
 
 fn perform(action: Action) -> u8 {
+  // A report begins with the state that was last seen. Later lines may quote the user's command.
+  claim before Console.print(line) {
+    Console.print called or (last Run.state returned state and line == reports.headline(state))
+  }
+
+  claim before Console.print(line) {
+    Console.print called
+      or line.contains("succeeded")
+        == (last Run.ending returned some(ending) and states.is_success(ending))
+  }
+
+  claim never uses Stdout except [Console.print, print_output, keeper.keep]
+  claim if succeeds and action is :status(_) | :wait(_, _) {
+    Console.print called and last Run.state returned state and result == state.exit_code()
+  }
+
   match action {
     :start(run, command, options) =>
       keeper.launch(run.path(), command_words(command), options.grace)
@@ -128,6 +144,9 @@ fn perform(action: Action) -> u8 {
 }
 
 pub fn main() -> u8 {
+  claim every perform(_) returned code { result == code }
+  claim if perform failed _ { result == 2 }
+
   action = cli.read<Action>("later") catch e { return cli.report(e) }
   perform(action) catch e { io.report(error_code, "later: {e}") }
 }

@@ -6,6 +6,16 @@ import ./records { Ending, Exit, Receipt }
 import ./states { State }
 
 pub fn headline(state: State) -> Text {
+  claim result.contains("succeeded") == (state is :finished(ending) and states.is_success(ending))
+  claim result.starts_with(match state {
+    :running => "running: "
+    :finished(_) => "finished: "
+    :orphaned => "orphaned: "
+    :abandoned => "abandoned: "
+    :lost => "lost: "
+    :unreachable => "unreachable: "
+  })
+
   match state {
     :running => "running: its keeper is alive, and has recorded no ending yet"
     :finished(ending) => "finished: {outcome(ending)}"
