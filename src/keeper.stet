@@ -87,7 +87,7 @@ fn keep_run(run: Path, command: Words, grace: Duration, signals: sockets.SignalQ
 
   // The job isn't collected until both sides are done. Even after its exit it can then vouch for
   // its session, so a cancel finds the processes that it left behind.
-  (_, was_canceled) = tasks.race(
+  (_, was_asked) = tasks.race(
     () => {
       spool.fill_from(stream(job, :output))
       _ = Exec.wait_without_reaping(job)
@@ -95,11 +95,15 @@ fn keep_run(run: Path, command: Words, grace: Duration, signals: sockets.SignalQ
     () => obey_cancel(receipt, signals),
   )
 
+  // At a shutdown the job gets SIGTERM too, and may exit with 0 before the keeper has read its own.
+  was_asked_late = not was_asked and receive_cancel(signals, 0s)
+  if was_asked_late { _ = try_to_stop(receipt) }
+
   exit = collect(job)
   save_ending(folder, Ending {
     exit,
     ended: Clock.now(),
-    was_canceled,
+    was_canceled: was_asked or was_asked_late,
     output_bytes: spool.synced_size,
     is_output_complete: not spool.has_lost_output,
   })
@@ -108,22 +112,35 @@ fn keep_run(run: Path, command: Words, grace: Duration, signals: sockets.SignalQ
 // Returns whether a cancel was asked for. It returns by itself only once it has stopped the job.
 fn obey_cancel(receipt: Receipt, signals: sockets.SignalQueue) -> Bool {
   var was_asked = false
-  while signals.next() is some(signal) {
-    if signal is not :term { continue }
+  while receive_cancel(signals, forever) {
     was_asked = true
-    tasks.uncanceled(
-      forever,
-      () => stopping.stop_job(receipt.job, receipt.scope, receipt.grace),
-    ) catch e {
-      Log.line("the job wasn't stopped: {e}")
-      continue
-    }
-
+    if not try_to_stop(receipt) { continue }
     _ = tasks.sleep(drain_wait)
     break
   }
 
   was_asked
+}
+
+// Skips other signals. Returns false if none comes in time, or if this task is canceled.
+fn receive_cancel(signals: sockets.SignalQueue, wait: Duration) -> Bool {
+  while signals.next(wait) is some(signal) {
+    if signal is :term { return true }
+  }
+
+  false
+}
+
+fn try_to_stop(receipt: Receipt) -> Bool {
+  tasks.uncanceled(
+    forever,
+    () => stopping.stop_job(receipt.job, receipt.scope, receipt.grace),
+  ) catch e {
+    Log.line("the job wasn't stopped: {e}")
+    return false
+  }
+
+  true
 }
 
 // Returns only if the job didn't begin. The exit codes are a shell's.

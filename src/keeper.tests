@@ -149,3 +149,20 @@ test "a cancel fails if the keeper can't be signaled" {
     expect run_command("cancel q3").exit_code == 2 and headline().starts_with("running")
   })
 }
+
+// At a shutdown both get SIGTERM at once, and a job that cleans up may exit with 0.
+test "a SIGTERM that the keeper hasn't read when the job exits still counts as a cancel" {
+  on_machine(() => {
+    start_job("sleep=10")
+    keeper_process().signal(:stop)
+    wait(1s)
+    for signal in [unix.SignalKind.hup, :int, :term] { keeper_process().signal(signal) }
+    wait(20s)
+    simulate(only: [], () => {
+      keeper_process().signal(:cont)
+      wait(1m)
+    })
+
+    expect headline() == "finished: canceled, the job exited with code 0"
+  })
+}
