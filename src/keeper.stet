@@ -64,6 +64,33 @@ fn keep_run(run: Path, command: Words, grace: Duration, signals: sockets.SignalQ
     }
   }
 
+  // It's canceled exactly if the keeper got SIGTERM. If not, its queue of signals was found
+  // empty after the wait for the job.
+  claim before save_ending(_, ending) {
+    ending.was_canceled == (sockets.SignalQueue.next returned some(:term))
+  }
+
+  claim before save_ending(_, ending) {
+    ending.was_canceled or sockets.SignalQueue.next(wait: 0s) returned none
+  }
+
+  claim before sockets.SignalQueue.next(_, wait) {
+    if wait == 0s { Exec.wait_without_reaping returned _ }
+  }
+
+  // Its account of the output is that of the one spool that the job's pipe was read into.
+  claim Spool.fill_from.calls.size <= 1
+  claim before Spool.fill_from(spool, pipe) {
+    spool.size == 0 and any stream(_, which) returned opened { which is :output and opened == pipe }
+  }
+
+  claim before save_ending(_, ending) {
+    any Spool.fill_from(spool, _) returned _ {
+      ending.output_bytes == spool.synced_size
+        and ending.is_output_complete == not spool.has_lost_output
+    }
+  }
+
   folder = io.Folder.open_to_edit(run)
   lock = folder.create_new(runs.lock_file, replacing: none)
   lock.lock(0s)
@@ -111,6 +138,8 @@ fn keep_run(run: Path, command: Words, grace: Duration, signals: sockets.SignalQ
 
 // Returns whether a cancel was asked for. It returns by itself only once it has stopped the job.
 fn obey_cancel(receipt: Receipt, signals: sockets.SignalQueue) -> Bool {
+  claim result == (sockets.SignalQueue.next returned some(:term))
+
   var was_asked = false
   while receive_cancel(signals, forever) {
     was_asked = true
@@ -124,6 +153,9 @@ fn obey_cancel(receipt: Receipt, signals: sockets.SignalQueue) -> Bool {
 
 // Skips other signals. Returns false if none comes in time, or if this task is canceled.
 fn receive_cancel(signals: sockets.SignalQueue, wait: Duration) -> Bool {
+  claim result == (sockets.SignalQueue.next returned some(:term))
+  claim result or sockets.SignalQueue.next(wait: wait) returned none
+
   while signals.next(wait) is some(signal) {
     if signal is :term { return true }
   }
@@ -167,6 +199,16 @@ fn save_receipt(folder: io.Folder, receipt: Receipt) {
 }
 
 fn save_ending(folder: io.Folder, ending: Ending) {
+  claim before io.Folder.save(into, name, line, _, is_durable) {
+    identical(into, folder)
+      and name == runs.ending_file
+      and is_durable
+      and line.strip_suffix("\n") is some(text)
+      and json.spells(text, ending)
+  }
+
+  claim if succeeds { io.Folder.save returned _ }
+
   spools.retry_while_full(() => folder.save(runs.ending_file, "{json.encode(ending)}\n"))
 }
 

@@ -13,19 +13,43 @@ const full_disk_pause = 1s
 pub type Spool {
   folder: read io.Folder,
   file: io.File,
-  size: Size = 0,
+  pub readonly size: Size = 0,
   pub readonly synced_size: Size = 0,
   pub readonly has_lost_output: Bool = false,
 }
+  claim @synced_size <= @size
 
 pub fn Spool.create(folder: io.Folder) -> Spool {
   Spool { folder, file: folder.create_new(runs.spool_file, replacing: none) }
 }
 
+spec fn bytes_read() -> Int {
+  Net.read.calls.sum(call => if call.result is some(:ok(count)) { count } else { 0 })
+}
+
 // Returns when every writer has closed the pipe, or when this task is canceled.
 pub fn Spool.fill_from(edit self, pipe: net.ConnId) {
+  // Unless it admits to a loss, it has read the pipe to its end, and written and synced every byte.
+  claim if not @has_lost_output {
+    last Net.read returned :closed
+      and @size == old @size + bytes_read()
+      and @synced_size == @size
+      and io.File.sync never failed
+  }
+
+  claim @size <= old @size + bytes_read()
+  claim before Spool.add(_, bytes) {
+    last Net.read(from, into, _) returned :ok(count)
+      and from == pipe
+      and bytes == into
+      and bytes.size == count
+  }
+
   var chunk = List<u8>(), last_sync = Clock.monotonic()
   loop {
+    invariant @size <= old @size + bytes_read()
+    invariant @has_lost_output or (@size == old @size + bytes_read() and io.File.sync never failed)
+
     chunk.clear()
     patience = if @needs_sync() { sync_interval } else { forever }
     match tasks.limit_waits(patience, () => Net.read(pipe, edit chunk, chunk_bytes)) {
@@ -53,6 +77,8 @@ fn Spool.add(edit self, chunk: [u8]) {
 
   claim @has_lost_output or @size == old @size + chunk.size
   claim if old @has_lost_output { @has_lost_output }
+  claim @size == old @size or (@size == old @size + chunk.size and last io.File.write_at returned _)
+  claim @synced_size == old @synced_size or io.File.sync returned _
 
   if @has_lost_output { return }
   retry_while_full(() => @file.write_at(@size, chunk)) catch e { return @give_up("{e}") }
@@ -62,6 +88,10 @@ fn Spool.add(edit self, chunk: [u8]) {
 fn Spool.needs_sync(self) -> Bool { @synced_size < @size and not @has_lost_output }
 
 fn Spool.sync(edit self) {
+  // Bytes count as synced, here and on disk, only once the system has said so.
+  claim @synced_size == old @synced_size or io.File.sync returned _
+  claim before offsets.save(_, _, offset) { offset == old @size and io.File.sync returned _ }
+
   if not @needs_sync() { return }
   tasks.uncanceled(forever, () => @file.sync()) catch e { return @lose_the_rest("{e}") }
   @synced_size = @size
