@@ -55,6 +55,19 @@ pub fn keep(run: Path, command: Words, grace: Duration) {
 fn keep_run(run: Path, command: Words, grace: Duration, signals: sockets.SignalQueue) {
   claim before open_gate(_) { save_receipt returned _ }
 
+  // The receipt names this process and its child, and a cancel goes to the receipt's job.
+  claim before save_receipt(_, saved) {
+    (last processes.current_scope returned scope and scope == saved.scope)
+      and (any processes.identify(pid) returned id {
+        id == saved.keeper and Process.pid returned pid
+      })
+      and (any processes.identify(pid) returned id { id == saved.job and Exec.pid returned pid })
+  }
+
+  claim before stopping.stop_job(id, scope, _) {
+    any save_receipt(_, saved) returned _ { id == saved.job and scope == saved.scope }
+  }
+
   // The ending comes after the output, and has the exit that the system reported.
   claim before save_ending(_, _) { Spool.fill_from returned _ }
   claim before save_ending(_, ending) {

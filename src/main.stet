@@ -36,6 +36,11 @@ data ReadOptions {
 Action is cli.Cli
 ReadOptions is cli.Cli { bookmark as "-b --bookmark NAME" }
 
+// There's no way round the claims on who may be signaled.
+claim never uses processes.Processes.signal except [stopping.stop_job, stopping.ask_keeper]
+claim never uses stopping.stop_job except [cancel, keeper.keep_run]
+claim never uses stopping.ask_keeper except [cancel]
+
 const error_code: u8 = 2
 const closed_pipe_code: u8 = 141  // as after SIGPIPE
 
@@ -83,6 +88,14 @@ fn cancel(run: Run) -> u8 {
     last Run.ending returned some(_)
       or (run.was_lock_free()
         and (processes.was_seen_gone(run.receipt.job) or run.was_other_boot_seen()))
+  }
+
+  claim before stopping.ask_keeper(id, scope) {
+    id == run.receipt.keeper and scope == run.receipt.scope
+  }
+
+  claim before stopping.stop_job(id, scope, _) {
+    id == run.receipt.job and scope == run.receipt.scope
   }
 
   receipt = run.receipt

@@ -18,6 +18,7 @@ pub port Processes {
   // Returns none only if no process has this pid. Fails with :denied if /proc hides it, as it may
   // if it's another user's, or is setuid.
   look(pid: Pid) -> Sighting? fails io.Error
+    claim if succeeds and result is some(seen) { seen.id.pid == pid }
 
   // Reaches only the process that has both this pid and this start time.
   signal(id: ProcessId, kind: unix.SignalKind) -> sent | gone | refused
@@ -42,6 +43,10 @@ pub fn current_scope() -> Scope {
 
 // Leaves out the processes that /proc hides.
 pub fn scan() -> List<Sighting> {
+  claim if succeeds {
+    every process in result { was_seen(process) }
+  }
+
   match Processes.pids() {
     :listed(pids) => pids.filter_map(pid => look_unless_hidden(pid))
     :failed(e) => fail e
@@ -61,10 +66,14 @@ pub fn identify(pid: Int) -> ProcessId {
 
 // Returns none once that process has gone, even if another has its pid now.
 pub fn find(id: ProcessId) -> Sighting? {
-  claim if succeeds and result is some(found) { found.id == id }
+  claim if succeeds and result is some(found) { found.id == id and was_seen(found) }
 
   seen = try Processes.look(id.pid)
   if seen.id == id { seen } else { none }
+}
+
+pub spec fn was_seen(process: Sighting) -> Bool {
+  any Processes.look(pid) returned some(seen) { pid == process.id.pid and seen == process }
 }
 
 // A look at its pid found nobody, somebody else, or only its remains. A failed look doesn't count.
@@ -112,11 +121,19 @@ pub Linux is Processes {
       fail e
     }
 
-    parse_stat(stat) else fail io.error(path, :invalid)
+    seen = parse_stat(stat) else fail io.error(path, :invalid)
+    if seen.id.pid != pid { fail io.error(path, :invalid) }
+    seen
   }
 
   // The system checks the start time and sends the signal through one handle to the process.
   fn signal(self, id: ProcessId, kind: unix.SignalKind) -> Processes.signal {
+    claim before ProcessControl.signal_exact(pid, start_time, sent) {
+      pid == id.pid and start_time == id.start_time and sent == kind
+    }
+
+    claim never uses ProcessControl except [ProcessControl.signal_exact]
+
     if id.pid == 1 { return :refused }
     match ProcessControl.signal_exact(id.pid, id.start_time, kind) {
       :done => :sent

@@ -26,6 +26,20 @@ pub fn stop_job(job: ProcessId, scope: Scope, grace: Duration) {
     any processes.find(id) returned found { id == job and found is not none }
   }
 
+  // Only the job and what a survey found are signaled. A survey starts from the job alone, or from
+  // what an earlier one found. So a chain of witnesses leads from the job to each of them.
+  claim before Processes.signal(id, _) { id == job or was_found(id) }
+  claim before survey(known) {
+    (any survey(_) returned found { found == known })
+      or (last processes.find(id) returned some(seen) and id == job and known == [seen])
+  }
+
+  // It succeeds only once the job has been seen gone, and so has all that a survey ever found.
+  claim if succeeds { processes.was_seen_gone(job) }
+  claim if succeeds {
+    every id: ProcessId { not was_found(id) or processes.was_seen_gone(id) }
+  }
+
   check_scope(scope)
   leader = processes.find(job) else return
   var members = gather(leader)
@@ -36,6 +50,9 @@ pub fn stop_job(job: ProcessId, scope: Scope, grace: Duration) {
   began = Clock.monotonic()
   var was_empty = false
   loop {
+    invariant accounts_for_all(members, job)
+    invariant any survey(_) returned found { found == members }
+
     waited = Clock.monotonic() - began
     is_overdue = waited > grace + kill_wait
     is_empty = {
@@ -82,6 +99,8 @@ fn check_scope(scope: Scope) {
 fn gather(leader: Sighting) -> List<Sighting> {
   var members: List<Sighting> = [leader]
   for _ in 0..max_first_surveys {
+    invariant accounts_for_all(members, leader.id)
+
     known_count = members.size
     members = survey(members)
     if members.size == known_count { break }
@@ -96,10 +115,36 @@ fn gather(leader: Sighting) -> List<Sighting> {
 // after the scan. That member had it all through the scan, so nobody else can have been given it.
 fn survey(known: [Sighting]) -> List<Sighting> {
   claim before processes.find(_) { processes.scan returned _ }
+  claim processes.scan.calls.size <= 1
+  claim if succeeds {
+    every found in result {
+      has_process(known, found.id)
+        or (was_scanned(found)
+          and any member in known { is_kin(found, member) and was_witness(member) })
+    }
+  }
+
+  // No member is dropped, or taken for dead, unless it was seen gone.
+  claim if succeeds {
+    every member in known {
+      has_process(result, member.id) or processes.was_seen_gone(member.id)
+    }
+  }
+
+  claim if succeeds {
+    every found in result { processes.was_seen(found) }
+  }
 
   var everyone = processes.scan()
   var witnesses = List<Sighting>()
-  for member in known {
+  for at, member in known {
+    invariant every witness in witnesses { known.has(witness) and was_witness(witness) }
+    invariant every process in everyone { processes.was_seen(process) }
+    invariant every process in everyone { has_process(known, process.id) or was_scanned(process) }
+    invariant every earlier in known[..at] {
+      has_process(everyone, earlier.id) or processes.was_seen_gone(earlier.id)
+    }
+
     now = processes.find(member.id) else continue
     if now.session == member.session { witnesses.push(member) }
 
@@ -110,10 +155,47 @@ fn survey(known: [Sighting]) -> List<Sighting> {
   members_among(everyone, known, witnesses)
 }
 
+spec fn has_process(group: [Sighting], id: ProcessId) -> Bool {
+  any seen in group { seen.id == id }
+}
+
+spec fn was_found(id: ProcessId) -> Bool {
+  any survey(_) returned found { has_process(found, id) }
+}
+
+// The job, and each process that has been found since, is among these or was seen gone.
+spec fn accounts_for_all(members: [Sighting], job: ProcessId) -> Bool {
+  every id: ProcessId {
+    (id != job and not was_found(id)) or has_process(members, id) or processes.was_seen_gone(id)
+  }
+}
+
+spec fn is_kin(process: Sighting, member: Sighting) -> Bool {
+  process.parent == member.id.pid or process.session == member.session
+}
+
+spec fn was_scanned(process: Sighting) -> Bool {
+  any processes.scan() returned everyone { everyone.has(process) }
+}
+
+spec fn was_witness(member: Sighting) -> Bool {
+  any processes.find(_) returned some(now) { now.id == member.id and now.session == member.session }
+}
+
+spec fn belongs(process: Sighting, known: [Sighting], witnesses: [Sighting]) -> Bool {
+  has_process(known, process.id) or any witness in witnesses { is_kin(process, witness) }
+}
+
 fn members_among(everyone: [Sighting], known: [Sighting], witnesses: [Sighting]) -> List<Sighting> {
   // Without a witness, no number brings in a process that wasn't known before.
   claim if witnesses.is_empty() {
     every found in result { known.any(member => member.id == found.id) }
+  }
+
+  // With witnesses, it adds all of their children and fellow session members, and nobody else.
+  claim every found in result { everyone.has(found) and belongs(found, known, witnesses) }
+  claim every process in everyone {
+    if belongs(process, known, witnesses) { result.has(process) }
   }
 
   everyone.filter(process => {
