@@ -71,6 +71,14 @@ fn wait_for(run: Run, timeout: Duration) -> u8 {
 }
 
 fn print_output(run: Run, bookmark: reading.BookmarkName?) -> u8 {
+  claim if succeeds and result == 0 {
+    if bookmark is some(asked) {
+      reading.print_onward(name: asked) returned _
+    } else {
+      reading.print_all returned _
+    }
+  }
+
   (if bookmark is some(name) {
     reading.print_onward(run, name)
   } else {

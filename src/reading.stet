@@ -15,16 +15,81 @@ const turn_wait = 5s
 
 fn is_file_name(name: Str) -> Bool { not name.contains("/") and name is not "" | "." | ".." }
 
+// Each piece that has been read agrees with `contents`. Unlike `io.holds`, this is still true if
+// the spool grows meanwhile, as a running job's does.
+spec fn spool_holds(contents: [u8]) -> Bool {
+  every io.File.read_exact(_, at, size) returned piece {
+    if piece is some(bytes) {
+      0 <= at <= at + size <= contents.size and bytes == contents[at..at + size]
+    }
+  }
+}
+
+spec fn has_printed(contents: [u8], start: Size, end: Size) -> Bool {
+  if start == end {
+    io.printed() == contents[..0]
+  } else {
+    start < end <= contents.size and io.printed() == contents[start..end]
+  }
+}
+
 pub fn print_all(run: Run) {
+  // It prints all that can be read of the run's spool, and moves no bookmark.
+  claim before io.File.read_exact(file, _, _) { run.has_opened(runs.spool_file, file) }
+  claim every contents: List<u8> {
+    if succeeds and spool_holds(contents) {
+      last readable_end returned end and has_printed(contents, 0, end)
+    }
+  }
+
+  claim never uses files except [files.read, io.File.lock, io.Folder.sync]
+
   spool = run.folder.open(runs.spool_file)
   print_range(spool, 0, readable_end(run, spool))
 }
 
+spec fn is_bookmark(run: Run, name: BookmarkName, folder: io.Folder, file: Str) -> Bool {
+  file == offset_file and any io.Folder.subfolder(parent, path) returned opened {
+    identical(parent, run.folder) and path == "bookmarks/{name}" and identical(opened, folder)
+  }
+}
+
 pub fn print_onward(run: Run, name: BookmarkName) {
+  // It prints all that's waiting in the run's spool, and moves the bookmark past just that.
+  claim before io.File.read_exact(file, _, _) { run.has_opened(runs.spool_file, file) }
+  claim every contents: List<u8> {
+    if succeeds and spool_holds(contents) {
+      last load_bookmark returned from
+        and last readable_end returned to
+        and has_printed(contents, from, max(from, to))
+        and (from >= to or last offsets.save(offset: to) returned _)
+    }
+  }
+
+  // Every read under this name loads and saves the same file.
+  claim if succeeds {
+    any offsets.load(folder, file) returned offset {
+      is_bookmark(run, name, folder, file) and last load_bookmark returned offset
+    }
+  }
+
+  claim before offsets.save(folder, file, _) { is_bookmark(run, name, folder, file) }
+  claim never uses offsets.save except [advance]
+  claim never uses files except [
+    files.read,
+    io.File.lock,
+    io.Folder.lock,
+    io.Folder.sync,
+    io.Folder.make_folders,
+    offsets.save,
+  ]
+
   // Bytes that a power failure could still take away are never marked as read.
   claim before advance(_, _, _, end) { last readable_end returned size and size == end }
   claim before readable_end(_, _) { not sync_spool called }
-  claim before advance(_, _, _, _) { sync_spool returned _ }
+  claim before advance(_, _, _, _) {
+    sync_spool returned _ and io.Folder.sync(path: runs.spool_file) returned _
+  }
 
   // The read begins exactly where the bookmark was.
   claim before advance(_, _, start, _) { last load_bookmark returned offset and offset == start }
@@ -50,6 +115,18 @@ pub fn print_onward(run: Run, name: BookmarkName) {
 
 // Fails if the spool has been cut, so that a part isn't taken for the whole.
 fn readable_end(run: Run, spool: io.File) -> Size {
+  claim if succeeds {
+    last Run.state returned seen and match seen {
+      :finished(ending) => result == ending.output_bytes
+      :lost => any offsets.load(folder, file) returned synced {
+        identical(folder, run.folder) and file == runs.synced_file and result == synced
+      }
+      else => any io.File.size(file) returned written {
+        run.has_opened(runs.spool_file, file) and result == written
+      }
+    }
+  }
+
   state = run.state()
   end = run.spooled_bytes(state)
   size = spool.size()
@@ -74,9 +151,7 @@ fn advance(bookmark: io.Folder, spool: io.File, start: Size, end: Size) {
   // The bookmark only ever moves past bytes that have been printed, each once and in order.
   claim before offsets.save(_, _, offset) {
     every contents: List<u8> {
-      if io.holds(spool.name, contents) and offset <= contents.size {
-        start <= offset and io.printed() == contents[start..offset]
-      }
+      if spool_holds(contents) { has_printed(contents, start, offset) }
     }
   }
 
@@ -90,18 +165,14 @@ fn print_range(spool: io.File, start: Size, end: Size) {
   require start <= end
   claim never uses files except [files.read]
   claim every contents: List<u8> {
-    if succeeds and io.holds(spool.name, contents) and end <= contents.size {
-      io.printed() == contents[start..end]
-    }
+    if succeeds and spool_holds(contents) { has_printed(contents, start, end) }
   }
 
   var at = start
   while at < end {
     invariant start <= at <= end
     invariant every contents: List<u8> {
-      if io.holds(spool.name, contents) and end <= contents.size {
-        io.printed() == contents[start..at]
-      }
+      if spool_holds(contents) { has_printed(contents, start, at) }
     }
 
     chunk = spool.read_exact(at, min(end - at, chunk_bytes)) else fail spool.error(:changed)

@@ -88,6 +88,19 @@ test "whatever interrupts a read, the next one leaves no gap" {
   })
 }
 
+test "whichever call fails as a live job's output is read, the next read leaves no gap" {
+  on_machine(() => {
+    start_job("say=one sleep=10 say=two sleep=86400")
+    wait(5s)
+    expect read_from("ann") == "one\n"
+    wait(10s)
+    first = simulate(only: [:error], () => run_command("read q3 --bookmark ann"))
+    second = read_from("ann")
+    expect second == "two\n" or (second == "" and first.stdout == "two\n")
+    if first.exit_code == 0 { expect second == "" }
+  })
+}
+
 test "readers that share a bookmark take turns" {
   with_finished_run(() => {
     check_concurrent("read q3 -b ann", "read q3 -b {each("ann", "bo")}", busy: ["another read"])
