@@ -33,6 +33,9 @@ pub const drain_wait = 5s
 
 // Returns once the job has been let through the gate.
 pub fn launch(run: Path, command: Words, grace: Duration) {
+  claim before exec.start_detached(_, _) { file_details.make_folder(run) returned _ }
+  claim before exec.start_detached(_, options) { options.group is :new_session }
+
   exec.check_exists(job_command(command)) catch e { fail cannot_run(command, e) }
 
   // Of several launchers, only one can make the folder.
@@ -54,6 +57,17 @@ pub fn keep(run: Path, command: Words, grace: Duration) {
 
 fn keep_run(run: Path, command: Words, grace: Duration, signals: sockets.SignalQueue) {
   claim before open_gate(_) { save_receipt returned _ }
+
+  // Whoever can read the receipt finds the lock taken, so a starting run isn't called orphaned.
+  claim before save_receipt(into, _) {
+    any io.Folder.create_new(parent, name) returned made {
+      identical(parent, into)
+        and name == runs.lock_file
+        and any io.File.lock(file, _, is_shared) returned _ {
+          identical(file, made) and not is_shared
+        }
+    }
+  }
 
   // The receipt names this process and its child, and a cancel goes to the receipt's job.
   claim before save_receipt(_, saved) {
@@ -190,7 +204,9 @@ fn try_to_stop(receipt: Receipt) -> Bool {
 
 // Returns only if the job didn't begin. The exit codes are a shell's.
 pub fn gate(command: Words) -> u8 {
-  claim before exec.replace(_, _) { is_let_through returned true }
+  claim before exec.replace(_, _) {
+    is_let_through returned true and last io.read_stdin returned word and word == go_ahead
+  }
 
   if not is_let_through() { return 126 }
   reason = exec.replace(job_command(command), exec.Start { input: :discard })
@@ -207,6 +223,17 @@ fn open_gate(job: exec.ChildId) {
 }
 
 fn save_receipt(folder: io.Folder, receipt: Receipt) {
+  // Unlike `save`, `save_new` can't replace an earlier run's receipt.
+  claim never uses files except [io.Folder.sync, io.Folder.save_new]
+  claim if succeeds {
+    any io.Folder.save_new(into, name, line) returned _ {
+      identical(into, folder)
+        and name == runs.receipt_file
+        and line.strip_suffix("\n") is some(text)
+        and json.spells(text, receipt)
+    }
+  }
+
   folder.sync()  // A power failure mustn't leave a receipt without its lock and its spool.
   folder.save_new(runs.receipt_file, "{json.encode(receipt)}\n")
 }
