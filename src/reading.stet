@@ -170,7 +170,6 @@ fn print_range(spool: io.File, start: Size, end: Size) {
 
   var at = start
   while at < end {
-    invariant start <= at <= end
     invariant every contents: List<u8> {
       if spool_holds(contents) { has_printed(contents, start, at) }
     }

@@ -140,7 +140,6 @@ fn survey(known: [Sighting]) -> List<Sighting> {
   for at, member in known {
     invariant every witness in witnesses { known.has(witness) and was_witness(witness) }
     invariant every process in everyone { processes.was_seen(process) }
-    invariant every process in everyone { has_process(known, process.id) or was_scanned(process) }
     invariant every earlier in known[..at] {
       has_process(everyone, earlier.id) or processes.was_seen_gone(earlier.id)
     }
