@@ -4,6 +4,7 @@
 - **What if a read is interrupted?** Printing bytes and moving a bookmark can't be one step. The spec forbids gaps, so the bookmark moves last, and the next read may repeat bytes.
 - **What if the job leaves background processes?** As with `job | tee log`, the run lasts until the job has exited and its output has been closed. So an ending always covers all of the output.
 - **Is "orphaned" a job that has outlived its keeper?** It's taken to be. Once that job has gone too, the run is called "abandoned", since nobody saw how it ended.
+- **What if /proc hides process 1?** A container is told by when its process 1 started. Two containers of one boot that both hide it are taken for the same one, so an orphan in one looks abandoned from the other. That's the one known exception to rule 6. The alternative is never to cancel anything under `hidepid`.
 
 ## Rules that must always hold
 1. My job keeps running, and its output keeps being saved, when my terminal goes away.

@@ -36,13 +36,18 @@ Where systemd kills a user's processes at logout, it kills keepers too. There, u
 `start` leaves a *keeper* in a session of its own. The keeper locks `keeper.lock`, and writes `receipt.json`, with the boot's identifier and the pid and start time of itself and of the job. Only then does it let the job begin. It copies the job's output to `output`, and finally writes `ending.json`. Its own troubles go to `keeper.log`.
 
 ## What's proved
-- `status` and `wait` return 0 only if they've read an ending that says that the job exited with 0, wasn't canceled and had all of its output saved. The exit in an ending is the one that the system reported. That the keeper notices a cancel or lost output is only tested.
-- The state follows from the ending, the lock, the boot and the job's process as the table says. Gathering those facts is only tested.
-- A read starts at its bookmark, and moves it only past bytes that it has printed, each once and in order, as long as nobody rewrites the spool. Saving and loading a bookmark, and choosing where a read stops, are only tested.
-- A cancel signals nothing unless the boot and the container match the receipt's. It signals the job's processes only after finding one with the job's pid and start time. Finding the others is only tested, and Linux checks each one's pid and start time as it's signaled.
-- The keeper tells the job to begin only after it has saved the receipt.
+Each proof is about one process, and what the system answered it. None shows that a file survives a crash, that a lock keeps others out, or that nobody edits the run's folder.
+
+- **Success.** `status` and `wait` return 0 only if they've read an ending that says that the job exited with 0, wasn't canceled and had all of its output saved. The first line of `status`, `wait` or `cancel` has the word "succeeded" in just that case. The other lines and exit codes are only tested.
+- **The ending.** Its exit is the one that the system reported. It says "canceled" exactly if the keeper read a SIGTERM, and otherwise the keeper found no signal waiting after its wait for the job. It calls the output complete only if the pipe was read to its end, each piece was written and no sync failed, and its size then counts every byte read. Bytes are counted only after a sync. That a healthy run does end as a success is only tested.
+- **The state** follows, as the table says, from this folder's ending and lock, the current boot and container, and a look at the receipt's job. A run is abandoned only if a look showed that the job had gone, and lost only if another boot's identifier was read. A look that fails doesn't count. Parsing /proc is only tested.
+- **Reading.** A read that succeeds has printed each byte from its bookmark, or from the beginning, once and in order, as long as nobody rewrites those bytes. It goes as far as the ending says, or `output.synced` for a lost run, or else the size that the spool had. The bookmark moves past just those bytes, after they're printed. A name always loads and saves the same file, and a saved offset loads as the same number. That readers take turns is only tested.
+- **Whom a cancel signals.** Nobody, unless the boot and the container match the receipt's. Then only the receipt's keeper and job, and processes that a scan showed as the child of one of the job's known processes, or in its session. That one must still have had its pid, start time and session after the scan. Each signal is sent with a pid and a start time, which the runtime checks.
+- **When a cancel is done.** `cancel` returns 0 only if it has read an ending, or has found the lock free and seen another boot or the job gone. Stopping a job succeeds only once every process that it found has been seen gone. That it finds them all, and ends, is only tested, and NOTES.md says what it can miss.
+- **Starting.** `start` starts a keeper only after making the folder, and in a new session. The keeper takes the lock, saves a receipt that can't replace another, and only then tells the job to begin. The job doesn't begin until it's told. That the keeper holds the lock to the end is only tested.
 
 ## What's only tested
-- On a simulated machine: kills, power failures and full or failing disks at the steps of a start, a read and a cancel, and readers who share a bookmark.
-- Against a model of the process table, in which pids are reused between any two calls: a cancel signals no stranger.
-- With real processes, in test/: a terminal's hangup, racing starts, killed keepers, process trees, and binary output that's read as it's written. A reboot, a container and a reused pid are played by editing the run's files or /proc, and have never been tried for real.
+- On a simulated machine: kills, power failures, full or failing disks, failed reads of /proc and refused signals at the steps of a start, a read and a cancel. Also failed reads during `status` and `wait`, and readers who share a bookmark.
+- Against a model of the process table, in which pids are reused between any two calls: a cancel signals no stranger. And once it has begun, a failed read doesn't make it leave a child behind.
+- With real processes, in test/: a terminal's hangup, racing starts, killed keepers, process trees, and binary output that's read as it's written.
+- A reboot, a container, a reused pid and a /proc that hides processes are played by editing the run's files or a fake /proc, and have never been tried for real.
