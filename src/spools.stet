@@ -27,6 +27,10 @@ spec fn bytes_read() -> Int {
   Net.read.calls.sum(call => if call.result is some(:ok(count)) { count } else { 0 })
 }
 
+spec fn are_writes_synced() -> Bool {
+  after io.File.write_at(_, _, bytes) returned _ { bytes.is_empty() or io.File.sync returned _ }
+}
+
 // Returns when every writer has closed the pipe, or when this task is canceled.
 pub fn Spool.fill_from(edit self, pipe: net.ConnId) {
   // Unless it admits to a loss, it has read the pipe to its end, and written and synced every byte.
@@ -37,6 +41,9 @@ pub fn Spool.fill_from(edit self, pipe: net.ConnId) {
       and io.File.sync never failed
   }
 
+  claim @has_lost_output or are_writes_synced()
+  claim before io.File.write_at(file, _, _) { identical(file, old @file) }
+  claim before io.File.sync(file) { identical(file, old @file) }
   claim @size <= old @size + bytes_read()
   claim before Spool.add(_, bytes) {
     last Net.read(from, into, _) returned :ok(count)
@@ -47,6 +54,7 @@ pub fn Spool.fill_from(edit self, pipe: net.ConnId) {
 
   var chunk = List<u8>(), last_sync = Clock.monotonic()
   loop {
+    invariant @has_lost_output or @synced_size < @size or are_writes_synced()
     invariant @size <= old @size + bytes_read()
     invariant @has_lost_output or (@size == old @size + bytes_read() and io.File.sync never failed)
 
