@@ -56,6 +56,8 @@ pub fn Spool.fill_from(edit self, pipe: net.ConnId) {
   loop {
     invariant @has_lost_output or @synced_size < @size or are_writes_synced()
     invariant @size <= old @size + bytes_read()
+
+    // Each piece is written before the next is read, so none is left over when the pipe closes.
     invariant @has_lost_output or (@size == old @size + bytes_read() and io.File.sync never failed)
 
     chunk.clear()
