@@ -135,6 +135,29 @@ test "the job's session and its descendants in other sessions are stopped, and n
   expect 30s <= Clock.monotonic() - began < 31s
 }
 
+// Each generation has a session of its own, so only its parent leads to it.
+fn add_descendants(first: Pid, last: Pid) {
+  for pid in first..=last {
+    Processes.add(pid, parent: if pid == first { 2 } else { pid - 1 }, session: pid, is_ours: true)
+  }
+}
+
+test "twelve generations, each in its own session, are all stopped" {
+  add_job()
+  add_descendants(10, 21)
+  stop_job(job, here, 1s)
+  expect Processes.entries.keys() == []
+}
+
+test "a child that exits during the search doesn't end it early" {
+  add_job()
+  Processes.add(3, parent: 2, session: 2, is_ours: true)
+  add_descendants(10, 12)
+  Processes.events = [Event.exit(3)] + List.filled(each(0..40), Event.nothing)
+  stop_job(job, here, 1s)
+  expect Processes.entries.keys() == []
+}
+
 test "a matching process in another boot or container isn't signaled" {
   add_job()
   elsewhere = each(Scope { ..here, boot_id: "boot-0" }, Scope { ..here, init_start_time: 7 })

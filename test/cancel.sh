@@ -31,6 +31,19 @@ expect_exit 0 later cancel orphan
 expect_text out 'abandoned:'
 expect_gone orphan.pids
 
+# Each of twelve generations has a session of its own.
+cat > nest <<'SCRIPT'
+echo $$ >> nested.pids
+if [ "$1" = 0 ]; then exec sleep 60; fi
+setsid sh nest $(($1 - 1)) > /dev/null 2>&1 &
+wait
+SCRIPT
+
+later start nested sh nest 12
+eventually has_lines nested.pids 13
+expect_exit 0 later cancel nested
+expect_gone nested.pids
+
 # A job that cleans up and exits with 0 has its last words spooled, and still isn't a success.
 later start polite sh -c 'trap "sleep 0.3; echo cleaned up; exit 0" TERM; echo ready; sleep 60 & wait'
 eventually grep -q ready polite/output
