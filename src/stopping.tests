@@ -158,6 +158,47 @@ test "a child that exits during the search doesn't end it early" {
   expect Processes.entries.keys() == []
 }
 
+// How a process is tied to an earlier one of the job's.
+type Tie =
+  | child
+  | child_in_own_session
+  | session_only  // Its parent has gone.
+
+type Distance = Int where 1 <= it <= 3
+
+data Relative { tie: Tie, distance: Distance, ignores_term: Bool }
+
+// Adds them from pid 10 on, where no event reaches them.
+fn add_relatives(relatives: [Relative]) {
+  for at, relative in relatives {
+    pid = 10 + at
+    earlier = if relative.distance > at { 2 } else { pid - relative.distance }
+    session = if relative.tie is :child_in_own_session {
+      pid
+    } else {
+      Processes.entries[earlier].seen.session
+    }
+
+    parent = if relative.tie is :session_only { 1 } else { earlier }
+    Processes.add(pid, parent, session, is_ours: true, ignores_term: relative.ignores_term)
+  }
+}
+
+test "all of a job's relatives are stopped, whoever else comes and goes" (
+  relatives: List<Relative>,
+  events: List<Event>,
+) {
+  add_job()
+  for pid in 3..=5 { Processes.fork(2, pid) }
+  add_relatives(relatives)
+
+  // If the job exits by itself, it cuts their tie before any cancel can see it.
+  Processes.events = events.filter(event => event is not :exit(2) | :strangers_take_over(2))
+  stop_job(job, here, 100ms)
+  expect Processes.entries.keys().filter(pid => pid >= 10) == []
+  expect Processes.received.all(((entry, _)) => entry.is_ours)
+}
+
 test "a matching process in another boot or container isn't signaled" {
   add_job()
   elsewhere = each(Scope { ..here, boot_id: "boot-0" }, Scope { ..here, init_start_time: 7 })
