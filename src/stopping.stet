@@ -13,8 +13,9 @@ pub const kill_wait = 10s
 
 const poll_interval = 50ms
 
-// A job that forks all the time never gives the same members twice.
-const max_first_surveys = 8
+// A job that forks all the time never gives the same members twice. So only this many surveys may
+// find nothing but processes that are younger than the search.
+const max_young_surveys = 8
 
 // Sends SIGTERM, and SIGKILL to whatever is left after the grace period. Fails if any survive.
 pub fn stop_job(job: ProcessId, scope: Scope, grace: Duration) {
@@ -95,15 +96,20 @@ fn check_scope(scope: Scope) {
   }
 }
 
-// Each survey can reach one generation further among the processes that have left the session.
+// Each survey can reach one generation further among the processes that have left the session. This
+// has to come before any signal, since a parent that dies no longer leads to its children.
 fn gather(leader: Sighting) -> List<Sighting> {
-  var members: List<Sighting> = [leader]
-  for _ in 0..max_first_surveys {
+  elders = Set.of(processes.scan().map(process => process.id))
+  var members: List<Sighting> = [leader], young_surveys = 0
+  while young_surveys < max_young_surveys {
     invariant accounts_for_all(members, leader.id)
 
-    known_count = members.size
+    // A member that has moved to a new session may lead to others there, so it's news too.
+    known = Set.of(members.map(member => (member.id, member.session)))
     members = survey(members)
-    if members.size == known_count { break }
+    news = members.filter(member => not known.has((member.id, member.session)))
+    if news.is_empty() { break }
+    if not news.any(member => elders.has(member.id)) { young_surveys += 1 }
   }
 
   members

@@ -158,6 +158,14 @@ test "a child that exits during the search doesn't end it early" {
   expect Processes.entries.keys() == []
 }
 
+test "generations that are born just as the search begins are stopped too" {
+  add_job()
+  add_descendants(10, 14)
+  Processes.pids.answer_next(:listed([2]))
+  stop_job(job, here, 1s)
+  expect Processes.entries.keys() == []
+}
+
 // How a process is tied to an earlier one of the job's.
 type Tie =
   | child
