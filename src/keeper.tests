@@ -1,7 +1,9 @@
 import io
 import tasks
 import server/scenarios { CommandResult, power_loss, read_file, run_command, start_command, wait }
-import ./machine { SceneProcesses, headline, job_process, keeper_process, on_machine, start_job }
+import ./machine {
+  SceneProcesses, headline, job_child, job_process, keeper_process, on_machine, start_job,
+}
 import ./processes { Processes }
 
 with scenarios, Processes = SceneProcesses {}
@@ -139,6 +141,19 @@ test "a cancel that the keeper can't carry out is reported, and can be repeated"
     expect first.exit_code == 3 and first.stderr.contains("keeper.log")
     expect (read_file("q3/keeper.log") else "").contains("the job wasn't stopped")
     expect run_command("cancel q3").stdout.starts_with("finished: canceled")
+  })
+}
+
+test "a cancel that leaves a child running says so, now and later" {
+  on_machine(() => {
+    start_job("sleep=3600")
+    Processes.unkillable = job_child()
+    line = "finished: canceled, the job was killed by signal 15 (SIGTERM), but some of its processes may still be running"
+    for _ in 0..2 {
+      expect run_command("cancel q3") == CommandResult { exit_code: 1, stdout: "{line}\n" }
+    }
+
+    expect headline() == line
   })
 }
 

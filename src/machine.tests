@@ -13,7 +13,10 @@ import ./records { Pid, ProcessId, Receipt }
 
 // Shows the scene's processes. Each started at the tick that equals its pid. In a simulation, any
 // operation may fail.
-pub shared type SceneProcesses { pub boot_count: Int = 1 }
+pub shared type SceneProcesses {
+  pub boot_count: Int = 1,
+  pub unkillable: Sighting? = none,  // one that has changed its user, say
+}
 
 pub SceneProcesses is Processes {
   fn boot_id(self) -> Text fails io.Error {
@@ -27,7 +30,7 @@ pub SceneProcesses is Processes {
   }
 
   fn signal(self, id: ProcessId, kind: unix.SignalKind) -> Processes.signal {
-    if sim.should_fail("signal") { return :refused }
+    if @unkillable?.id == id or sim.should_fail("signal") { return :refused }
     if id.start_time == id.pid and ProcessControl.signal(id.pid, kind) is :done {
       :sent
     } else {
@@ -36,6 +39,7 @@ pub SceneProcesses is Processes {
   }
 
   fn look(self, pid: Pid) -> Sighting? fails io.Error {
+    if @unkillable?.id.pid == pid { return @unkillable }
     if not Process.is_alive(pid) { return none }
     if sim.should_fail("look") { fail io.error("/proc", :too_many) }
     Sighting { id: ProcessId { pid, start_time: pid }, parent: 1, session: pid, has_exited: false }
@@ -87,3 +91,10 @@ pub fn job_process() -> HostProcess { process_with_pid(receipt().job.pid) }
 
 // The first line of q3's status.
 pub fn headline() -> Text { copy run_command("status q3").stdout.cut('\n').0 }
+
+// A child of q3's job that doesn't have its output open. The scene never gets as far as its pid.
+pub fn job_child() -> Sighting {
+  pid = unix.first_child_pid + 99
+  parent = receipt().job.pid
+  Sighting { id: ProcessId { pid, start_time: pid }, parent, session: parent, has_exited: false }
+}
