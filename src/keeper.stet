@@ -19,6 +19,7 @@ import ./processes
 import ./records { Ending, Exit, Receipt }
 import ./runs
 import ./spools { Spool }
+import ./states { State }
 import ./stopping
 
 // A program and its arguments.
@@ -103,6 +104,12 @@ fn keep_run(run: Path, command: Words, grace: Duration, signals: sockets.SignalQ
 
   claim before sockets.SignalQueue.next(_, wait) {
     if wait == 0s { Exec.wait_without_reaping returned _ }
+  }
+
+  // A canceled run is over exactly if the last try at stopping it saw all of its processes go.
+  claim before save_ending(_, ending) {
+    State.finished(ending).is_over()
+      == (not ending.was_canceled or last stopping.stop_job returned _)
   }
 
   // Its account of the output is that of the one spool that the job's pipe was read into.

@@ -93,7 +93,7 @@ fn print_output(run: Run, bookmark: reading.BookmarkName?) -> u8 {
 // Exits with 0 once nothing is running, however the run ended.
 fn cancel(run: Run) -> u8 {
   claim if succeeds and result == 0 {
-    last Run.ending returned some(_)
+    (last Run.ending returned some(ending) and states.State.finished(ending).is_over())
       or (run.was_lock_free()
         and (processes.was_seen_gone(run.receipt.job) or run.was_other_boot_seen()))
   }
@@ -122,7 +122,7 @@ fn cancel(run: Run) -> u8 {
     Log.line("later: the run hasn't ended. Its keeper.log may say why")
   }
 
-  if state is :finished(_) | :abandoned | :lost { 0 } else { state.exit_code() }
+  if state.is_over() { 0 } else { state.exit_code() }
 }
 
 // The command may follow a `--`.

@@ -47,6 +47,9 @@ pub fn judge(evidence: Evidence) -> State {
 
 pub fn State.is_active(self) -> Bool { self is :running | :orphaned }
 
+// Whether a cancel has nothing left to stop.
+pub fn State.is_over(self) -> Bool { self is :finished(_) | :abandoned | :lost }
+
 // A canceled job may exit with 0 without having done its work.
 pub fn is_success(ending: Ending) -> Bool {
   claim result
