@@ -25,7 +25,7 @@
 - Where /proc hides other users' processes (`hidepid`), a job that has changed its user, as under `sudo`, can't be told from a stranger who has its old pid. So it can't be canceled, and without a keeper the run is unreachable until that pid is free.
 - A run whose folder is seen from another machine, with no keeper holding the lock, is called lost.
 - A cancel reaches the job's session and its descendants, however deep. It misses a daemon that has left both, a process that /proc hides, and one that's forked during the cancel just as the last process that leads to it dies. If such a process holds the output open, the keeper gives up on it after 5 seconds.
-- Once a cancel has sent SIGTERM, it carries on through failed reads of /proc, until 10 seconds after the grace period. If it then gives up on a child, but the job has exited and its output is closed, the run still ends as canceled, and keeper.log says what went wrong.
+- Once a cancel has sent SIGTERM, it carries on through failed reads of /proc, until 10 seconds after the grace period. If it then gives up on a child, but the job has exited and its output is closed, the run still ends as canceled, with a warning that some of its processes may still be running, and keeper.log says what went wrong. While the run lasts, another cancel searches afresh, and the ending goes by the last one.
 - SIGTERM to the keeper, as at a shutdown, is a cancel, even if the job exits before the keeper can act on it. It ignores SIGHUP and SIGINT.
 - A bookmark begins at the first byte, and its name is any file name. A read that fails or is cut off leaves it where it was. Bytes count as read once they've been written to standard output, even if a pipe's reader then drops them.
 - Reads of one bookmark take turns, and one that has waited 5 seconds is refused.

@@ -28,7 +28,7 @@ The folder must not exist yet, and options go before it. To forget a run that's 
 | lost | 6 | The machine has restarted, and there's no ending |
 | unreachable | 7 | The keeper has died, and the job was started in another container, or /proc hides the process that has its pid |
 
-`cancel` exits with 0 once the run is finished, abandoned or lost. That doesn't mean that the job succeeded.
+`cancel` exits with 0 once the run is finished, abandoned or lost. That doesn't mean that the job succeeded. If the keeper gave up on some of the job's processes, the first line says so from then on, and `cancel` exits with 1.
 
 Where systemd kills a user's processes at logout, it kills keepers too. There, use `loginctl enable-linger` and start runs under `systemd-run --user --scope`. NOTES.md has the finer rules.
 
@@ -43,7 +43,7 @@ Each proof is about one process, and what the system answered it. None shows tha
 - **The state** follows, as the table says, from this folder's ending and lock, the current boot and container, and a look at the receipt's job. A run is abandoned only if a look showed that the job had gone, and lost only if another boot's identifier was read. A look that fails doesn't count. Parsing /proc is only tested.
 - **Reading.** A read that succeeds has printed each byte from its bookmark, or from the beginning, once and in order, as long as nobody rewrites those bytes. It goes as far as the ending says, or `output.synced` for a lost run, or else the size that the spool had. The bookmark moves past just those bytes, after they're printed. A name always loads and saves the same file, and a saved offset loads as the same number. That readers take turns is only tested.
 - **Whom a cancel signals.** Nobody, unless the boot and the container match the receipt's. Then only the receipt's keeper and job, and processes that a scan showed as the child of one of the job's known processes, or in its session. That one must still have had its pid, start time and session after the scan. Each signal is sent with a pid and a start time, which the runtime checks.
-- **When a cancel is done.** `cancel` returns 0 only if it has read an ending, or has found the lock free and seen another boot or the job gone. Stopping a job succeeds only once every process that it found has been seen gone. That it finds them all, and ends, is only tested, and NOTES.md says what it can miss.
+- **When a cancel is done.** `cancel` returns 0 only if it has read an ending that warns of no survivors, or has found the lock free and seen another boot or the job gone. A canceled run's ending has that warning exactly if the keeper's last try at stopping the job failed. Stopping a job succeeds only once every process that it found has been seen gone. That it finds them all, and ends, is only tested, and NOTES.md says what it can miss.
 - **Starting.** `start` starts a keeper only after making the folder, and in a new session. The keeper takes the lock, saves a receipt that can't replace another, and only then tells the job to begin. The job doesn't begin until it's told. That the keeper holds the lock to the end is only tested.
 
 ## What's only tested

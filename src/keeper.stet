@@ -25,6 +25,9 @@ import ./stopping
 // A program and its arguments.
 pub type Words = List<Text> where it.size > 0
 
+// What came of the latest request to stop the job.
+type Cancel = not_asked | carried_out | given_up
+
 // The keeper sends this to the gate, and then to the launcher, once the receipt is durable.
 const go_ahead = "go\n"
 
@@ -148,7 +151,7 @@ fn keep_run(run: Path, command: Words, grace: Duration, signals: sockets.SignalQ
 
   // The job isn't collected until both sides are done. Even after its exit it can then vouch for
   // its session, so a cancel finds the processes that it left behind.
-  (_, was_asked) = tasks.race(
+  (_, early_cancel) = tasks.race(
     () => {
       spool.fill_from(stream(job, :output))
       _ = Exec.wait_without_reaping(job)
@@ -157,32 +160,34 @@ fn keep_run(run: Path, command: Words, grace: Duration, signals: sockets.SignalQ
   )
 
   // At a shutdown the job gets SIGTERM too, and may exit with 0 before the keeper has read its own.
-  was_asked_late = not was_asked and receive_cancel(signals, 0s)
-  if was_asked_late { _ = try_to_stop(receipt) }
+  was_asked_late = early_cancel is :not_asked and receive_cancel(signals, 0s)
+  cancel = if was_asked_late { try_to_stop(receipt) } else { early_cancel }
 
   exit = collect(job)
   save_ending(folder, Ending {
     exit,
     ended: Clock.now(),
-    was_canceled: was_asked or was_asked_late,
+    was_canceled: cancel is not :not_asked,
+    may_have_survivors: cancel is :given_up,
     output_bytes: spool.synced_size,
     is_output_complete: not spool.has_lost_output,
   })
 }
 
-// Returns whether a cancel was asked for. It returns by itself only once it has stopped the job.
-fn obey_cancel(receipt: Receipt, signals: sockets.SignalQueue) -> Bool {
-  claim result == (sockets.SignalQueue.next returned some(:term))
+// It returns by itself only once it has stopped the job.
+fn obey_cancel(receipt: Receipt, signals: sockets.SignalQueue) -> Cancel {
+  claim (result is not :not_asked) == (sockets.SignalQueue.next returned some(:term))
+  claim (result is :carried_out) == (last stopping.stop_job returned _)
 
-  var was_asked = false
+  var cancel = Cancel.not_asked
   while receive_cancel(signals, forever) {
-    was_asked = true
-    if not try_to_stop(receipt) { continue }
+    cancel = try_to_stop(receipt)
+    if cancel is :given_up { continue }
     _ = tasks.sleep(drain_wait)
     break
   }
 
-  was_asked
+  cancel
 }
 
 // Skips other signals. Returns false if none comes in time, or if this task is canceled.
@@ -197,16 +202,16 @@ fn receive_cancel(signals: sockets.SignalQueue, wait: Duration) -> Bool {
   false
 }
 
-fn try_to_stop(receipt: Receipt) -> Bool {
+fn try_to_stop(receipt: Receipt) -> Cancel {
   tasks.uncanceled(
     forever,
     () => stopping.stop_job(receipt.job, receipt.scope, receipt.grace),
   ) catch e {
     Log.line("the job wasn't stopped: {e}")
-    return false
+    return :given_up
   }
 
-  true
+  :carried_out
 }
 
 // Returns only if the job didn't begin. The exit codes are a shell's.

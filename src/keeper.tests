@@ -157,6 +157,14 @@ test "a cancel that leaves a child running says so, now and later" {
   })
 }
 
+test "an ending with no survivors has just the fields that older builds know" {
+  on_machine(() => {
+    start_job("sleep=3600")
+    expect run_command("cancel q3").exit_code == 0
+    expect read_file("q3/ending.json") is some(ending) and not ending.contains("survivors")
+  })
+}
+
 test "a cancel fails if the keeper can't be signaled" {
   on_machine(() => {
     start_job("sleep=3600")

@@ -90,7 +90,7 @@ fn print_output(run: Run, bookmark: reading.BookmarkName?) -> u8 {
   0
 }
 
-// Exits with 0 once nothing is running, however the run ended.
+// Exits with 0 once nothing is known to be running, however the run ended.
 fn cancel(run: Run) -> u8 {
   claim if succeeds and result == 0 {
     (last Run.ending returned some(ending) and states.State.finished(ending).is_over())

@@ -29,9 +29,15 @@ pub data Ending {
   exit: Exit,
   ended: Moment,
   was_canceled: Bool,
+  may_have_survivors: Bool = false,  // The cancel didn't see all of the job's processes go.
   output_bytes: Size,
   is_output_complete: Bool,
-}
+} where was_canceled or not may_have_survivors
 
 pub Receipt is Json { is_saved = true }
-pub Ending is Json { is_saved = true }
+
+// Defaults are left out, since an older build refuses a field that it doesn't know.
+pub Ending is Json {
+  is_saved = true
+  omits_defaults = true
+}

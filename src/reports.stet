@@ -31,7 +31,13 @@ fn outcome(ending: Ending) -> Text {
   if states.is_success(ending) { return "succeeded" }
   verdict = if ending.was_canceled { "canceled" } else { "failed" }
   loss = if ending.is_output_complete { "" } else { ", and the end of its output may be missing" }
-  "{verdict}, the job {exit_phrase(ending.exit)}{loss}"
+  survivors = if ending.may_have_survivors {
+    ", but some of its processes may still be running"
+  } else {
+    ""
+  }
+
+  "{verdict}, the job {exit_phrase(ending.exit)}{survivors}{loss}"
 }
 
 fn exit_phrase(exit: Exit) -> Text {

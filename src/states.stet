@@ -48,7 +48,13 @@ pub fn judge(evidence: Evidence) -> State {
 pub fn State.is_active(self) -> Bool { self is :running | :orphaned }
 
 // Whether a cancel has nothing left to stop.
-pub fn State.is_over(self) -> Bool { self is :finished(_) | :abandoned | :lost }
+pub fn State.is_over(self) -> Bool {
+  match self {
+    :finished(ending) => not ending.may_have_survivors
+    :abandoned | :lost => true
+    :running | :orphaned | :unreachable => false
+  }
+}
 
 // A canceled job may exit with 0 without having done its work.
 pub fn is_success(ending: Ending) -> Bool {
