@@ -24,3 +24,13 @@ expect_text out 'exited with code 0, and the end of its output may be missing'
 [ -e done ] || fail "the job didn't finish"
 later read limited > beginning
 head -c "$(wc -c < beginning)" written | cmp - beginning
+
+# A spool that's emptied while the job runs isn't filled up with zeros and called complete.
+later start emptied sh -c "echo one; $await_file; echo two" resume
+eventually test -s emptied/output
+: > emptied/output
+touch resume
+expect_exit 1 later wait emptied
+expect_text emptied/keeper.log 'cut short'
+expect_exit 2 later read emptied
+[ ! -s out ] || fail "read printed what the job never wrote"
