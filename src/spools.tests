@@ -8,7 +8,8 @@ with Fs, Disk, FileInfo, FileControl = FakeDisk.new(),
 
 data Spooled { synced_size: Size, has_lost_output: Bool }
 
-// The job prints "one " at once, "two " after a minute, and "three" after two.
+// The job prints "one " at once, "two " after a minute, and "three" after two. It exits after
+// three.
 fn spool_job() -> Spooled {
   steps: List<ScriptStep> = [
     :stdout("one "),
@@ -16,6 +17,7 @@ fn spool_job() -> Spooled {
     :stdout("two "),
     :sleep(1m),
     :stdout("three"),
+    :sleep(1m),
   ]
   Exec.register("job", Script { steps })
   :started(job) = exec.start("job", exec.Start { output: :pipe }) else panic("it has a script")
@@ -64,4 +66,21 @@ test "after a failed write, later output is dropped, so that there's no gap" {
 test "a spool that's stopped early knows that it's incomplete" {
   spool = tasks.cancel_when(() => spool_job(), () => after(90s, () => {}))
   expect Fs.files["output"] == "one two " and spool.has_lost_output
+}
+
+test "wherever and whenever the spool is cut, it's the output's beginning, and owns up to a loss" {
+  time = each(30s, 90s, 150s)
+  size = each(0..=13)
+  is_disk_full = each(false, true)
+  (spool, _, _) = tasks.all(
+    () => spool_job(),
+    () => after(time, () => Fs.files["output"].truncate(size)),
+    () => if is_disk_full {
+      after(10s, () => { Fs.free_bytes = 2 })
+      after(2h, () => { Fs.free_bytes = 1 << 20 })
+    },
+  )
+
+  expect "one two three".bytes.starts_with(Fs.files["output"])
+  expect spool.has_lost_output == (Fs.files["output"] != "one two three")
 }
