@@ -20,6 +20,7 @@
 - The run folder is private to its user, and the folder above it has to exist.
 - A program that's missing or isn't executable is refused before the folder is made. One that fails to load later ends the run with code 126 or 127, and the reason is in the spool.
 - While the disk is full, the keeper waits for room, which holds the job back. After any other disk error the job runs on, the rest of its output is dropped, and the run isn't a success.
+- If `output` is cut while the keeper is at work, as by `: > output` or logrotate, the job runs on, the rest of its output is dropped, and the run isn't a success. Once it has ended, `read` refuses it as damaged. Other edits of `output` aren't looked for.
 - Output is synced within about a second of a pause, or every second while it flows. A lost run is read only as far as `output.synced` says, with a warning if `output` has more.
 - An orphan's output is no longer spooled, and its next write gets SIGPIPE. `wait` lasts until the orphan has gone. Only the job's own process counts for that, and not its children.
 - Where /proc hides other users' processes (`hidepid`), a job that has changed its user, as under `sudo`, can't be told from a stranger who has its old pid. So it can't be canceled, and without a keeper the run is unreachable until that pid is free.

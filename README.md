@@ -48,6 +48,7 @@ Each proof is about one process, and what the system answered it. None shows tha
 
 ## What's only tested
 - On a simulated machine: kills, power failures, full or failing disks, failed reads of /proc and refused signals at the steps of a start, a read and a cancel. Also failed reads during `status` and `wait`, and readers who share a bookmark.
-- Against a model of the process table, in which pids are reused between any two calls: a cancel signals no stranger. And once it has begun, a failed read doesn't make it leave a child behind.
+- On a simulated disk, and with real processes: a spool that's cut while the job runs is noticed, and isn't filled up with zeros.
+- Against a model of the process table, in which pids are reused between any two calls: a cancel signals no stranger, and stops the job's relatives however deep they are. And once it has begun, a failed read doesn't make it leave a child behind.
 - With real processes, in test/: a terminal's hangup, racing starts, killed keepers, process trees, and binary output that's read as it's written.
 - A reboot, a container, a reused pid and a /proc that hides processes are played by editing the run's files or a fake /proc, and have never been tried for real.

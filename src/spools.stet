@@ -13,6 +13,7 @@ const full_disk_pause = 1s
 pub type Spool {
   folder: read io.Folder,
   file: io.File,
+  last_nonzero_at: Size? = none,
   pub readonly size: Size = 0,
   pub readonly synced_size: Size = 0,
   pub readonly has_lost_output: Bool = false,
@@ -76,6 +77,9 @@ pub fn Spool.fill_from(edit self, pipe: net.ConnId) {
   }
 
   @sync()
+  if not @has_lost_output {
+    @check_uncut() catch e { @lose_the_rest("{e}") }
+  }
 }
 
 // After a loss, output is still read and thrown away, so that the job can finish its work.
@@ -91,8 +95,40 @@ fn Spool.add(edit self, chunk: [u8]) {
   claim @synced_size == old @synced_size or io.File.sync returned _
 
   if @has_lost_output { return }
-  retry_while_full(() => @file.write_at(@size, chunk)) catch e { return @give_up("{e}") }
+  retry_while_full(() => {
+    @check_uncut()
+    @file.write_at(@size, chunk)
+    @check_uncut()
+  }) catch e {
+    return @give_up("{e}")
+  }
+
+  if chunk.find_last_where(byte => byte != 0) is some(at) { @last_nonzero_at = @size + at }
   @size += chunk.size
+}
+
+// Someone may cut the file, to make room. If that falls just before a write, the write fills the
+// gap with zeros, and the size looks right. But unless the gap held only zeros anyway, the last
+// nonzero byte has gone. Cutting those zeros off again keeps them from readers.
+fn Spool.check_uncut(self) {
+  if @last_nonzero_at is some(at) and @file.read_exact(at, 1) is some([0]) {
+    cut_off_zeros(@file, at)
+  }
+
+  if @file.size() < @size { fail @file.error(:changed) }
+}
+
+// Leaves the file as it was up to its last byte before `end` that isn't zero.
+fn cut_off_zeros(file: io.File, end: Size) {
+  var size = end
+  while size > 0 {
+    start = max(size - chunk_bytes, 0)
+    piece = file.read_exact(start, size - start) else fail file.error(:changed)
+    if piece.find_last_where(byte => byte != 0) is some(at) { return file.resize(start + at + 1) }
+    size = start
+  }
+
+  file.resize(0)
 }
 
 fn Spool.needs_sync(self) -> Bool { @synced_size < @size and not @has_lost_output }

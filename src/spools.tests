@@ -84,3 +84,16 @@ test "wherever and whenever the spool is cut, it's the output's beginning, and o
   expect "one two three".bytes.starts_with(Fs.files["output"])
   expect spool.has_lost_output == (Fs.files["output"] != "one two three")
 }
+
+test "a cut that falls between a look at the size and a write leaves no zeros behind" {
+  size = each(0..8)
+  (spool, _) = tasks.all(
+    () => spool_job(),
+    () => after(90s, () => {
+      Fs.files["output"].truncate(size)
+      Disk.size.answer_next(:ok(8))
+    }),
+  )
+
+  expect Fs.files["output"] == "one two ".bytes[..size] and spool.has_lost_output
+}

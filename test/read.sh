@@ -31,6 +31,15 @@ eventually test -s emptied/output
 : > emptied/output
 touch resume
 expect_exit 1 later wait emptied
-expect_text emptied/keeper.log 'cut short'
+expect_text emptied/keeper.log 'it has changed'
 expect_exit 2 later read emptied
 [ ! -s out ] || fail "read printed what the job never wrote"
+
+# Nor is one that's cut while the job prints flat out, when a cut often falls just before a write.
+for n in $(seq 20); do
+  later start flood$n sh -c "yes | head -c 20000000; $await_file" flood$n.end
+  timeout 30 sh -c 'until [ -s "$0" ]; do :; done; truncate -s 3 "$0"' flood$n/output
+  touch flood$n.end
+  expect_exit 1 later wait flood$n
+  printf 'y\ny' | cmp - flood$n/output
+done
