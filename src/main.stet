@@ -150,6 +150,13 @@ fn perform(action: Action) -> u8 {
     Console.print called and last Run.state returned state and result == state.exit_code()
   }
 
+  // A read and a cancel are carried out as they were asked for, and their codes are passed on.
+  claim if succeeds and action is :read(_, options) {
+    any print_output(_, bookmark) returned code { bookmark == options.bookmark and code == result }
+  }
+
+  claim if succeeds and action is :cancel(_) { last cancel returned code and code == result }
+
   match action {
     :start(run, command, options) =>
       keeper.launch(run.path(), command_words(command), options.grace)
@@ -167,6 +174,7 @@ fn perform(action: Action) -> u8 {
 pub fn main() -> u8 {
   claim every perform(_) returned code { result == code }
   claim if perform failed _ { result == 2 }
+  claim perform called or cli.read failed _
 
   action = cli.read<Action>("later") catch e { return cli.report(e) }
   perform(action) catch e { io.report(error_code, "later: {e}") }
