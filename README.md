@@ -39,7 +39,7 @@ Where systemd kills a user's processes at logout, it kills keepers too. There, u
 Each proof is about one process, and what the system answered it. None shows that a file survives a crash, that a lock keeps others out, or that nobody edits the run's folder.
 
 - **Success.** `status` and `wait` return 0 only if they've read an ending that says that the job exited with 0, wasn't canceled and had all of its output saved. The first line of `status`, `wait` or `cancel` has the word "succeeded" in just that case. The other lines and exit codes are only tested.
-- **The ending.** Its exit is the one that the system reported. It says "canceled" exactly if the keeper read a SIGTERM, and otherwise the keeper found no signal waiting after its wait for the job. It calls the output complete only if the pipe was read to its end, each piece was written and then synced, and no sync failed. Its size then counts every byte read, and is otherwise no more than that. That a healthy run does end as a success is only tested.
+- **The ending.** Its exit is the one that the system reported. It says "canceled" exactly if the keeper read a SIGTERM, and otherwise the keeper found no signal waiting after its wait for the job. It calls the output complete only if the pipe was read to its end, each piece was written and then synced, no sync failed, and the keeper didn't shorten the file. Its size then counts every byte read, and is otherwise no more than that. That a healthy run does end as a success is only tested.
 - **The state** follows, as the table says, from this folder's ending and lock, the current boot and container, and a look at the receipt's job. A run is abandoned only if a look showed that the job had gone, and lost only if another boot's identifier was read. A look that fails doesn't count. Parsing /proc is only tested.
 - **Reading.** A read that succeeds has printed each byte from its bookmark, or from the beginning, once and in order, as long as nobody rewrites those bytes. It goes as far as the ending says, or `output.synced` for a lost run, or else the size that the spool had. The bookmark moves past just those bytes, after they're printed. A name always loads and saves the same file, and a saved offset loads as the same number. That readers take turns is only tested.
 - **Whom a cancel signals.** Nobody, unless the boot and the container match the receipt's. Then only the receipt's keeper and job, and processes that a scan showed as the child of one of the job's known processes, or in its session. That one must still have had its pid, start time and session after the scan. Each signal is sent with a pid and a start time, which the runtime checks.

@@ -43,6 +43,7 @@ pub fn Spool.fill_from(edit self, pipe: net.ConnId) {
   }
 
   claim @has_lost_output or are_writes_synced()
+  claim @has_lost_output or io.File.resize never returned _
   claim before io.File.write_at(file, _, _) { identical(file, old @file) }
   claim before io.File.sync(file) { identical(file, old @file) }
   claim @size <= old @size + bytes_read()
@@ -57,6 +58,7 @@ pub fn Spool.fill_from(edit self, pipe: net.ConnId) {
   loop {
     invariant @has_lost_output or @synced_size < @size or are_writes_synced()
     invariant @size <= old @size + bytes_read()
+    invariant @has_lost_output or io.File.resize never returned _
 
     // Each piece is written before the next is read, so none is left over when the pipe closes.
     invariant @has_lost_output or (@size == old @size + bytes_read() and io.File.sync never failed)
@@ -113,6 +115,7 @@ fn Spool.add(edit self, chunk: [u8]) {
 fn Spool.check_uncut(self) {
   if @last_nonzero_at is some(at) and @file.read_exact(at, 1) is some([0]) {
     cut_off_zeros(@file, at)
+    fail @file.error(:changed)
   }
 
   if @file.size() < @size { fail @file.error(:changed) }
