@@ -16,7 +16,7 @@ Build it with `stet build -o later`, and put `later` on your PATH.
 
 The folder must not exist yet, and options go before it. To forget a run that's over, remove its folder.
 
-`status` and `wait` print the state as their first word, and exit with its code. An error is 2.
+`status` and `wait` print the state as their first word, and exit with its code. An error is 2, or 101 if the report itself can't be written.
 
 | State | Code | Meaning |
 |-|-|-|
@@ -44,6 +44,7 @@ Each proof is about one process, and what the system answered it. None shows tha
 - **Reading.** A read that succeeds has printed each byte from its bookmark, or from the beginning, once and in order, as long as nobody rewrites those bytes. It goes as far as the ending says, or `output.synced` for a lost run, or else the size that the spool had. The bookmark moves past just those bytes, after they're printed. A name always loads and saves the same file, and a saved offset loads as the same number. That readers take turns is only tested.
 - **Whom a cancel signals.** Nobody, unless the boot and the container match the receipt's. Then only the receipt's keeper and job, and processes that a scan showed as the child of one of the job's known processes, or in its session. That one must still have had its pid, start time and session after the scan. Each signal is sent with a pid and a start time, which the runtime checks.
 - **When a cancel is done.** `cancel` returns 0 only if it has read an ending that warns of no survivors, or has found the lock free and seen another boot or the job gone. A canceled run's ending has that warning exactly if the keeper's last try at stopping the job failed. Stopping a job succeeds only once every process that it found has been seen gone. That it finds them all, and ends, is only tested, and NOTES.md says what it can miss.
+- **The command line.** `main` carries out a `read` with the bookmark that was parsed, and passes on the code of a `read` or a `cancel`. Parsing it is only tested.
 - **Starting.** `start` starts a keeper only after making the folder, and in a new session. The keeper takes the lock, saves a receipt that can't replace another, and only then tells the job to begin. The job doesn't begin until it's told. That the keeper holds the lock to the end is only tested.
 
 ## What's only tested
