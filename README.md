@@ -16,7 +16,7 @@ Build it with `stet build -o later`, and put `later` on your PATH.
 
 The folder must not exist yet, and options go before it. To forget a run that's over, remove its folder.
 
-`status` and `wait` print the state as their first word, and exit with its code. An error is 2, or 101 if the report itself can't be written.
+`status` and `wait` print the state as their first word, and exit with its code. An error is 2. If the report can't be written, a 0 becomes 101.
 
 | State | Code | Meaning |
 |-|-|-|
