@@ -133,3 +133,17 @@ test "an orphan that /proc hides is unreachable, and its output and ending can s
     expect_status(0, "finished: succeeded")
   })
 }
+
+test "a finished run is collected without its lock, and one with no ending isn't" {
+  with_old_run(() => {
+    command = each("status q3", "wait q3", "read q3", "cancel q3")
+    remove_file("q3/keeper.lock")
+    unended = run_command(command)
+    expect unended.exit_code == 2 and unended.stderr.contains("keeper.lock")
+
+    write_ending(`{"code":0}`)
+    finished = run_command(command)
+    first_line = if command == "read q3" { "hello\n" } else { "finished: succeeded\n" }
+    expect finished.exit_code == 0 and finished.stdout.starts_with(first_line)
+  })
+}
