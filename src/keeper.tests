@@ -1,6 +1,8 @@
 import io
 import tasks
-import server/scenarios { CommandResult, power_loss, read_file, run_command, start_command, wait }
+import server/scenarios {
+  CommandResult, main_host, power_loss, read_file, remove_file, run_command, start_command, wait,
+}
 import ./machine {
   SceneProcesses, headline, job_child, job_process, keeper_process, on_machine, start_job,
 }
@@ -187,5 +189,28 @@ test "a SIGTERM that the keeper hasn't read when the job exits still counts as a
     })
 
     expect headline() == "finished: canceled, the job exited with code 0"
+  })
+}
+
+fn collect_every_way(bookmark: Str) -> List<CommandResult> {
+  commands: List<Text> = ["status q3", "wait q3", "read q3", "read q3 -b {bookmark}", "cancel q3"]
+  commands.map(command => run_command(command))
+}
+
+test "no answer about a finished run depends on its empty files" {
+  on_machine(() => {
+    start_job("{each("say=hi", "touch=quiet")} {each("exit=0", "exit=3", "sleep=60")}")
+    wait(5s)
+    expect run_command("cancel q3").exit_code == 0
+    answers = collect_every_way("ann")
+
+    files = main_host().edit_disk(disk => disk.files.keys())
+    empty = files.filter(path => path.contains("q3/") and read_file(path) == "")
+    expect empty.size >= 2
+    for path in empty {
+      if each(false, true) { remove_file(path) }
+    }
+
+    expect collect_every_way("bo") == answers
   })
 }
