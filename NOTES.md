@@ -22,6 +22,7 @@
 - The job gets the caller's working folder and variables, apart from those that begin with `STET_`. It has no input and no terminal, and none of the caller's other open files, so a shell's `<(…)` doesn't reach it.
 - Its standard output and standard error go to one spool, in the order that they were written.
 - The run folder is private to its user, and the folder above it has to exist.
+- A run with a recorded ending doesn't need its empty files: keeper.lock, keeper.log, or the `output` of a job that printed nothing. With no ending, a missing keeper.lock is an error.
 - A program that's missing or isn't executable is refused before the folder is made. One that fails to load later ends the run with code 126 or 127, and the reason is in the spool.
 - While the disk is full, the keeper waits for room, which holds the job back. After any other disk error the job runs on, the rest of its output is dropped, and the run isn't a success.
 - If `output` is cut while the keeper is at work, as by `: > output` or logrotate, the job runs on, the rest of its output is dropped, and the run isn't a success. Once it has ended, `read` refuses it as damaged. Other edits of `output` aren't looked for.

@@ -72,22 +72,34 @@ fn wait_for(run: Run, timeout: Duration) -> u8 {
 
 fn print_output(run: Run, bookmark: reading.BookmarkName?) -> u8 {
   claim if succeeds and result == 0 {
-    if bookmark is some(asked) {
-      reading.print_onward(name: asked) returned _
-    } else {
-      reading.print_all returned _
-    }
+    was_no_output_recorded()
+      or if bookmark is some(asked) {
+        reading.print_onward(name: asked) returned _
+      } else {
+        reading.print_all returned _
+      }
   }
 
   (if bookmark is some(name) {
     reading.print_onward(run, name)
   } else {
     reading.print_all(run)
-  }) catch io.Error { reason: :closed, .. } {
-    return closed_pipe_code
+  }) catch io.Error(e) {
+    if e.reason is :closed { return closed_pipe_code }
+
+    // A cleanup of empty files takes the spool of a job that printed nothing.
+    if e.reason is :missing and run.state() is :finished(ending) and ending.output_bytes == 0 {
+      return 0
+    }
+
+    fail e
   }
 
   0
+}
+
+spec fn was_no_output_recorded() -> Bool {
+  last Run.ending returned some(ending) and ending.output_bytes == 0
 }
 
 // Exits with 0 once nothing is known to be running, however the run ended.

@@ -147,3 +147,11 @@ test "a finished run is collected without its lock, and one with no ending isn't
     expect finished.exit_code == 0 and finished.stdout.starts_with(first_line)
   })
 }
+
+test "a missing spool is an error, unless an ending says that it was empty" {
+  with_old_run(() => {
+    if each(false, true) { write_ending(`{"code":0}`) }
+    remove_file("q3/output")
+    expect run_command(each("read q3", "read q3 -b me")).exit_code == 2
+  })
+}

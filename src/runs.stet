@@ -42,7 +42,11 @@ pub fn Run.state(self) -> State {
   claim if succeeds and result is :finished(ending) { last Run.ending returned some(ending) }
 
   // The state is judged from what has just been seen of this run.
-  claim if succeeds { last states.judge returned state and state == result }
+  claim if succeeds {
+    (last states.judge returned state and state == result)
+      or (result is :finished(_) and Run.is_locked failed io.Error { reason: :missing, .. })
+  }
+
   claim before states.judge(evidence) {
     (last Run.ending returned ending and ending == evidence.ending)
       and (if evidence.is_locked { @was_lock_busy() } else { @was_lock_free() })
@@ -58,7 +62,12 @@ pub fn Run.state(self) -> State {
 
   claim if succeeds and result is :lost { @was_lock_free() and @was_other_boot_seen() }
 
-  is_locked = @is_locked()
+  // The lock is an empty file, which a cleanup may have removed. An ending stands without it.
+  is_locked = @is_locked() catch e {
+    if e.reason is :missing and @ending() is some(ending) { return :finished(ending) }
+    fail e
+  }
+
   states.judge(Evidence {
     ending: @ending(),
     is_locked,
