@@ -214,3 +214,19 @@ test "no answer about a finished run depends on its empty files" {
     expect collect_every_way("bo") == answers
   })
 }
+
+fn block_ending() {
+  main_host().run_function(() => io.make_folders("q3/ending.json"))
+}
+
+fn unblock_ending() { main_host().run_function(() => io.remove("q3/ending.json")) }
+
+test "an ending is saved once the folder that had its name has gone" {
+  on_machine(() => {
+    start_job("sleep=1")
+    block_ending()
+    wait(2s)
+    unblock_ending()
+    expect run_command("wait q3 --timeout 2s") == CommandResult { stdout: "finished: succeeded\n" }
+  })
+}
