@@ -1,7 +1,8 @@
 import io
 import tasks
 import server/scenarios {
-  CommandResult, main_host, power_loss, read_file, remove_file, run_command, start_command, wait,
+  CommandResult, main_host, power_loss, read_file, remove_file, run_command, set_disk_fault,
+  start_command, wait,
 }
 import ./machine {
   SceneProcesses, headline, job_child, job_process, keeper_process, on_machine, start_job,
@@ -228,5 +229,38 @@ test "an ending is saved once the folder that had its name has gone" {
     wait(2s)
     unblock_ending()
     expect run_command("wait q3 --timeout 2s") == CommandResult { stdout: "finished: succeeded\n" }
+  })
+}
+
+type Obstacle = folder_in_the_way | failing_disk | full_disk
+type Seconds = Int where 3 <= it <= 19
+
+// Together they last under a minute, apart from a full disk, which lasts ten times as long.
+type Troubles = List<(Obstacle, Seconds)> where it.size <= 3
+
+test "whatever passing troubles meet the ending, it's saved as it was, within a second" (
+  troubles: Troubles,
+) {
+  on_machine(() => {
+    start_job("sleep=1 exit=3")
+    for (obstacle, seconds) in troubles {
+      span = Duration.from_seconds(seconds)
+      if obstacle is :folder_in_the_way {
+        block_ending()
+        wait(span)
+        expect run_command("status q3").exit_code == 3
+        unblock_ending()
+      } else {
+        set_disk_fault(if obstacle is :full_disk { :full } else { :error })
+        wait(if obstacle is :full_disk { span * 10 } else { span })
+        expect run_command("status q3").exit_code == 3
+        set_disk_fault(:ok)
+      }
+    }
+
+    wait(1.1s)
+    report = run_command("status q3").stdout
+    expect report.starts_with("finished: failed, the job exited with code 3\n")
+    expect report.contains("ended:   2027-03-01T09:00:01.")
   })
 }
