@@ -8,7 +8,6 @@
 - **Should a cancel reach what an orphan leaves behind?** Once an orphan's own process has gone, as a shell does at that SIGPIPE, nothing proves that its children are the job's. The run is abandoned, and `cancel` exits with 0 while they work on. The same happens if an orphan's cancel is interrupted during the grace period. The alternative is to mark the job's processes, by a variable or a control group.
 - **Is a daemon part of the job?** One that has left the job's session and lost its parent survives a cancel, which exits with 0. And a background process that has let go of the output outlives a finished run, and can't be canceled. The alternative is for the keeper to adopt them, as a subreaper, and wait for them all.
 - **How are containers told apart?** By when their process 1 started. Two containers of one boot are taken for the same one if both hide it, or if both started in the same hundredth of a second. An orphan in one then looks abandoned from the other, which is an exception to rule 6. The alternative is to record the pid namespace's number as well, which /proc doesn't hide.
-- **Should the keeper try again if it can't save the ending?** It does only while the disk is full. After any other error it exits, and the run is abandoned, although the keeper saw how it ended.
 
 ## Rules that must always hold
 1. My job keeps running, and its output keeps being saved, when my terminal goes away.
@@ -25,6 +24,7 @@
 - A run with a recorded ending doesn't need its empty files: keeper.lock, keeper.log, or the `output` of a job that printed nothing. With no ending, a missing keeper.lock is an error.
 - A program that's missing or isn't executable is refused before the folder is made. One that fails to load later ends the run with code 126 or 127, and the reason is in the spool.
 - While the disk is full, the keeper waits for room, which holds the job back. After any other disk error the job runs on, the rest of its output is dropped, and the run isn't a success.
+- If the ending can't be saved, the keeper tries the same one again each second for a minute, and the run is running meanwhile, even while a folder has the name ending.json. After that the run is abandoned, and keeper.log says why. A full disk is waited for without limit, and the minute starts afresh after it.
 - If `output` is cut while the keeper is at work, as by `: > output` or logrotate, the job runs on, the rest of its output is dropped, and the run isn't a success. Once it has ended, `read` refuses it as damaged. Other edits of `output` aren't looked for.
 - Output is synced within about a second of a pause, or every second while it flows. A lost run is read only as far as `output.synced` says, with a warning if `output` has more.
 - An orphan's output is no longer spooled, and its next write gets SIGPIPE. `wait` lasts until the orphan has gone. Only the job's own process counts for that, and not its children.

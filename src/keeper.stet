@@ -35,6 +35,10 @@ const go_ahead = "go\n"
 // has escaped from the job with the pipe open, or if the disk stays full.
 pub const drain_wait = 5s
 
+// An ending that can't be saved is tried again each second, for a minute.
+const ending_pause = 1s
+const ending_retries = 60
+
 // Returns once the job has been let through the gate.
 pub fn launch(run: Path, command: Words, grace: Duration) {
   claim before exec.start_detached(_, _) { file_details.make_folder(run) returned _ }
@@ -250,6 +254,7 @@ fn save_receipt(folder: io.Folder, receipt: Receipt) {
   folder.save_new(runs.receipt_file, "{json.encode(receipt)}\n")
 }
 
+// A full disk is waited for without limit, and the minute starts afresh after it.
 fn save_ending(folder: io.Folder, ending: Ending) {
   claim before io.Folder.save(into, name, line, _, is_durable) {
     identical(into, folder)
@@ -261,7 +266,16 @@ fn save_ending(folder: io.Folder, ending: Ending) {
 
   claim if succeeds { io.Folder.save returned _ }
 
-  spools.retry_while_full(() => folder.save(runs.ending_file, "{json.encode(ending)}\n"))
+  var failures = 0
+  loop {
+    folder.save(runs.ending_file, "{json.encode(ending)}\n") catch e {
+      failures = if e.reason is :full { 0 } else { failures + 1 }
+      if failures <= ending_retries and tasks.sleep(ending_pause) is :woke { continue }
+      fail e
+    }
+
+    return
+  }
 }
 
 fn collect(job: exec.ChildId) -> Exit {

@@ -264,3 +264,27 @@ test "whatever passing troubles meet the ending, it's saved as it was, within a 
     expect report.contains("ended:   2027-03-01T09:00:01.")
   })
 }
+
+test "the keeper tries to save the ending for a minute, and then gives up" {
+  on_machine(() => {
+    start_job("sleep=1")
+    block_ending()
+    (delay, code) = each((60.5s, 0), (62s, 5))
+    wait(delay)
+    unblock_ending()
+    expect run_command("wait q3").exit_code == code
+    expect (read_file("q3/keeper.log") else "").contains("ending.json") == (code == 5)
+  })
+}
+
+test "a cancel doesn't change an ending that's waiting to be saved" {
+  on_machine(() => {
+    start_job("sleep=1")
+    block_ending()
+    wait(5s)
+    canceler = start_command("cancel q3")
+    wait(5s)
+    unblock_ending()
+    expect canceler.wait_for_exit(5s) == 0 and canceler.stdout() == "finished: succeeded\n"
+  })
+}

@@ -37,7 +37,8 @@ pub fn Run.open(path: Path) -> Run {
 pub fn Run.state(self) -> State {
   // The keeper writes the ending before it lets go of the lock. So the lock has to be tried first,
   // or a run that finished between the two looks would seem to have been abandoned.
-  claim before Run.ending(_) { Run.is_locked called }
+  claim before Run.ending(_, _) { Run.is_locked called }
+  claim before Run.ending(_, has_keeper) { not has_keeper or @was_lock_busy() }
   claim Run.is_locked.calls.size <= 1
   claim if succeeds and result is :finished(ending) { last Run.ending returned some(ending) }
 
@@ -64,12 +65,15 @@ pub fn Run.state(self) -> State {
 
   // The lock is an empty file, which a cleanup may have removed. An ending stands without it.
   is_locked = @is_locked() catch e {
-    if e.reason is :missing and @ending() is some(ending) { return :finished(ending) }
+    if e.reason is :missing and @ending(has_keeper: false) is some(ending) {
+      return :finished(ending)
+    }
+
     fail e
   }
 
   states.judge(Evidence {
-    ending: @ending(),
+    ending: @ending(has_keeper: is_locked),
     is_locked,
     started_in: @receipt.scope,
     seen_from: processes.current_scope(),
@@ -109,20 +113,28 @@ pub fn Run.wait_while(self, timeout: Duration, condition: pure fn(State) -> Bool
   }
 }
 
-pub fn Run.ending(self) -> Ending? {
+pub fn Run.ending(self, has_keeper: Bool) -> Ending? {
   claim before io.Folder.read(folder, name, _) {
     identical(folder, @folder) and name == ending_file
   }
 
-  claim if succeeds and result is some(recorded) {
-    any io.Folder.read(_, _, _) returned contents {
-      json.decode_saved<Ending>(contents) == recorded
+  claim if succeeds and result is some(found) {
+    any io.Folder.read(_, _, _) returned contents { json.decode_saved<Ending>(contents) == found }
+  }
+
+  claim if succeeds and result is none {
+    any io.Folder.read(_, _, _) failed e {
+      e.reason is :missing or (has_keeper and e.reason is :is_folder | :link | :not_file)
     }
   }
 
-  claim if succeeds and result is none { io.Folder.read failed io.Error { reason: :missing, .. } }
+  // What isn't a file isn't an ending, and a live keeper may yet save one in its place.
+  recorded = read_record<Ending>(@folder, ending_file) catch io.Error(e) {
+    if has_keeper and e.reason is :is_folder | :link | :not_file { return none }
+    fail e
+  }
 
-  ending = try read_record<Ending>(@folder, ending_file)
+  ending = try recorded
 
   // The keeper may not have synced the file's name, and a reported ending mustn't vanish later.
   @folder.sync() catch io.Error { reason: :read_only, .. } {}

@@ -162,7 +162,7 @@ fn Spool.lose_the_rest(edit self, reason: LogLine) {
 
 // Waits for someone to make room, unless this task is canceled. Meanwhile the job's pipe fills up,
 // which holds the job back without losing anything.
-pub fn retry_while_full(write: fn() fails io.Error) fails io.Error {
+fn retry_while_full(write: fn() fails io.Error) fails io.Error {
   loop {
     write() catch e {
       if e.reason is :full and tasks.sleep(full_disk_pause) is :woke { continue }

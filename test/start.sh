@@ -96,3 +96,16 @@ expect_exit 0 later wait moved
 expect_exit 3 later status reused
 touch end-new
 expect_exit 1 later wait reused
+
+# While a folder has the ending's name, the run is running. The failed tries leave nothing behind.
+later start blocked sh -c "$await_file" end-blocked
+mkdir blocked/ending.json
+touch end-blocked
+expect_exit 3 later wait blocked --timeout 2s
+rmdir blocked/ending.json
+expect_exit 0 later wait blocked
+
+# A finished run can do without its empty files.
+find blocked -empty -delete
+[ "$(echo $(ls -A blocked))" = 'ending.json receipt.json' ] || fail "left: $(ls -A blocked)"
+for command in status wait read cancel; do expect_exit 0 later $command blocked; done
