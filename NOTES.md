@@ -19,6 +19,7 @@
 
 ## Other rules
 - The job gets the caller's working folder and variables, apart from those that begin with `STET_`. It has no input and no terminal, and none of the caller's other open files, so a shell's `<(…)` doesn't reach it.
+- It also gets `LATER_RUN`, in place of any that it would inherit. That's the run's *mark*: a random value that the receipt records, and that no other run has, even under the same folder name. A keeper has no mark.
 - Its standard output and standard error go to one spool, in the order that they were written.
 - The run folder is private to its user, and the folder above it has to exist.
 - A run with a recorded ending doesn't need its empty files: keeper.lock, keeper.log, or the `output` of a job that printed nothing. With no ending, a missing keeper.lock is an error.

@@ -15,8 +15,9 @@ import sockets
 import system
 import tasks
 import unix
+import uuid
 import ./processes
-import ./records { Ending, Exit, Receipt }
+import ./records { Ending, Exit, Receipt, mark_variable }
 import ./runs
 import ./spools { Spool }
 import ./states { State }
@@ -50,7 +51,10 @@ pub fn launch(run: Path, command: Words, grace: Duration) {
   file_details.make_folder(run, 0o700)
   log: Path = "{run}/keeper.log"
   role: List<Text> = ["keep", "--grace={grace.ms()}ms"]
-  keeper = start_copy(role, run, command, input: :discard, errors: :file(log, :append))
+
+  // If a job is starting this run, its mark mustn't lead its own cancel to this keeper.
+  unmarked = exec.unset(mark_variable)
+  keeper = start_copy(role, run, command, unmarked, input: :discard, errors: :file(log, :append))
   answer = stream(keeper, :output).next() else []
   if answer != go_ahead {
     reason = system.unquoted_line(io.read_text(log).trim())
@@ -137,8 +141,12 @@ fn keep_run(run: Path, command: Words, grace: Duration, signals: sockets.SignalQ
   lock.lock(0s)
   var spool = Spool.create(folder)
 
+  mark = "{uuid.v4(Random.bytes(16))}"
+  marked = exec.any_env(mark_variable, mark)
+
   // Until its ownership is given up, a failure kills the gate.
-  child = start_copy(["gate"], run, command, input: :pipe, errors: :same_as_output).into_owner()
+  child =
+    start_copy(["gate"], run, command, marked, input: :pipe, errors: :same_as_output).into_owner()
   receipt = Receipt {
     command,
     started: Clock.now(),
@@ -146,6 +154,7 @@ fn keep_run(run: Path, command: Words, grace: Duration, signals: sockets.SignalQ
     scope: processes.current_scope(),
     keeper: processes.identify(Process.pid()),
     job: processes.identify(Exec.pid(child)),
+    mark,
   }
 
   save_receipt(folder, receipt)
@@ -291,11 +300,20 @@ fn start_copy(
   role: [Text],
   run: Path,
   command: Words,
+  variable: exec.EnvVar,
   input: exec.Stdio,
   errors: exec.Stdio,
 ) -> exec.ChildId {
   words = role + [exec.path_argument(run)] + command
-  options = exec.Start { input, output: :pipe, error: errors, group: :new_session, argv0: "later" }
+  options = exec.Start {
+    input,
+    output: :pipe,
+    error: errors,
+    group: :new_session,
+    argv0: "later",
+    settings: [variable],
+  }
+
   match exec.start_detached(exec.any_program("/proc/self/exe", words), options) {
     :started(child) => child
     :not_runnable => fail error.other("can't start `later {role[0]}`")

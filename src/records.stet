@@ -12,6 +12,9 @@ pub data ProcessId { pid: Pid, start_time: Int }
 // it.
 pub data Scope { boot_id: Text, init_start_time: Int? }
 
+// The job gets this variable, and its processes inherit it. Its value is the run's mark.
+pub const mark_variable = "LATER_RUN"
+
 // Written before the job is allowed to begin.
 pub data Receipt {
   command: List<Text>,
@@ -20,6 +23,7 @@ pub data Receipt {
   scope: Scope,
   keeper: ProcessId,
   job: ProcessId,
+  mark: Text? = none,  // No other run has it. Older receipts have none.
 }
 
 pub type Exit = code(Int) | signal(Int)

@@ -30,5 +30,7 @@ has_state() { later status "$1" | grep -q "^$2:"; }
 # pid_of RUN keeper, or pid_of RUN job
 pid_of() { sed "s/.*\"$2\":{\"pid\":\([0-9]*\).*/\1/" "$1/receipt.json"; }
 
+mark_of() { sed 's/.*"mark":"\([^"]*\)".*/\1/' "$1/receipt.json"; }
+
 # A job for `sh -c` that waits until the file named by its first argument exists.
 await_file='for _ in $(seq 1200); do [ -e "$0" ] && break; sleep 0.05; done'

@@ -28,6 +28,16 @@ expect_exit 0 later wait exact
 printf '[%s]' --help '' "$odd" hi "$PWD" | cmp - exact/output
 [ "$(stat -c %a exact)" = 700 ] || fail "the run folder isn't private"
 
+# The job's one mark is the receipt's, whatever it would inherit, and no other run has it.
+for _ in 1 2; do
+  LATER_RUN=inherited later start marked env
+  expect_exit 0 later wait marked
+  [ "$(grep '^LATER_RUN=' marked/output)" = "LATER_RUN=$(mark_of marked)" ] || fail "wrong mark"
+  mark_of marked >> marks
+  rm -r marked
+done
+[ "$(sort -u marks | wc -l)" = 2 ] || fail "two runs had the same mark"
+
 # Both streams are spooled in order, and reopening one doesn't truncate the spool.
 later start streams sh -c 'echo one; echo two > /dev/stderr; echo three > /dev/stdout'
 expect_exit 0 later wait streams
