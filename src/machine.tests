@@ -29,6 +29,11 @@ pub SceneProcesses is Processes {
     :listed(List.filled_by(100, n => unix.first_child_pid + n).filter_map(pid => Pid.of(pid)))
   }
 
+  fn marking(self, _pid: Pid, _mark: Str) -> Processes.marking {
+    if sim.should_fail("marking") { return :failed(io.error("/proc", :too_many)) }
+    :unmarked
+  }
+
   fn signal(self, id: ProcessId, kind: unix.SignalKind) -> Processes.signal {
     if @unkillable?.id == id or sim.should_fail("signal") { return :refused }
     if id.start_time == id.pid and ProcessControl.signal(id.pid, kind) is :done {

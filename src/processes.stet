@@ -2,13 +2,19 @@
 import error
 import io
 import unix
-import ./records { Pid, ProcessId, Scope }
+import ./records { Pid, ProcessId, Scope, mark_variable }
 
 // A process as it was at one moment. One that has exited is seen until its parent collects it.
 pub data Sighting { id: ProcessId, parent: Int, session: Int, has_exited: Bool }
 
 // Whether a process is still at work. If /proc hides the one that has its pid, there's no telling.
 pub type Presence = alive | gone | hidden
+
+// The processes that carry a mark. It isn't complete if others came and went too fast to be read.
+pub data Search { found: List<Sighting>, is_complete: Bool }
+
+// A search gives up on a machine that's still changing after this many listings.
+const max_listings = 32
 
 pub port Processes {
   boot_id() -> Text fails io.Error
@@ -19,6 +25,11 @@ pub port Processes {
   // if it's another user's, or is setuid.
   look(pid: Pid) -> Sighting? fails io.Error
     claim if succeeds and result is some(seen) { seen.id.pid == pid }
+
+  // Whether the process with this pid was started with this mark. It's unmarked if this user may
+  // not read its variables, and changing if it's on its way from one program to another.
+  marking(pid: Pid, mark: Str) within forever
+    -> marked | unmarked | gone | changing | failed(io.Error)
 
   // Reaches only the process that has both this pid and this start time.
   signal(id: ProcessId, kind: unix.SignalKind) -> sent | gone | refused
@@ -47,8 +58,69 @@ pub fn scan() -> List<Sighting> {
     every process in result { was_seen(process) }
   }
 
+  list_pids().filter_map(pid => look_unless_hidden(pid))
+}
+
+// A process that goes before it's read may have passed the mark to a child that wasn't listed. So
+// this lists /proc again, until it has been able to read every newcomer.
+pub fn find_marked(mark: Str) -> Search {
+  claim if succeeds {
+    every process in result.found { was_seen(process) and was_marked(process, mark) }
+  }
+
+  var found = List<Sighting>(), settled = Set<Pid>()
+  for _ in 0..max_listings {
+    var is_complete = true
+    for pid in list_pids() {
+      if settled.has(pid) { continue }
+      verdict = examine(pid, mark)
+      if verdict is :marked(process) { found.push(process) }
+      if verdict is :gone | :changing { is_complete = false }
+      if verdict is not :changing { settled.add(pid) }
+    }
+
+    if is_complete { return Search { found, is_complete } }
+  }
+
+  Search { found, is_complete: false }
+}
+
+type Verdict = marked(Sighting) | unmarked | gone | changing
+
+spec fn was_marked(process: Sighting, mark: Str) -> Bool {
+  any examine(_, asked) returned :marked(seen) { asked == mark and seen == process }
+}
+
+fn examine(pid: Pid, mark: Str) -> Verdict {
+  // The start time is read first. If the pid then changes hands, what's found has already gone, and
+  // can't be signaled. In the other order, a stranger would be found.
+  claim before Processes.look(_) { not Processes.marking called }
+  claim if succeeds and result is :marked(process) { process.id.pid == pid and was_seen(process) }
+  claim if succeeds {
+    (result is :marked(_)) == (Processes.marking(pid, mark) returned :marked)
+  }
+
+  // Only a refusal passes for having no mark, and no other failure does.
+  claim if succeeds and result is :unmarked {
+    Processes.marking(pid, mark) returned :unmarked
+      or Processes.look(pid) failed io.Error { reason: :denied, .. }
+  }
+
+  seen = Processes.look(pid) catch io.Error { reason: :denied, .. } { return :unmarked }
+  sighting = seen else return :gone
+  match Processes.marking(pid, mark) {
+    :marked => :marked(sighting)
+    :unmarked => :unmarked
+    :gone => :gone
+    :changing => :changing
+    :failed(e) => fail e
+    :timed_out | :canceled | :malformed => fail error.other("a read of /proc was interrupted")
+  }
+}
+
+fn list_pids() -> List<Pid> {
   match Processes.pids() {
-    :listed(pids) => pids.filter_map(pid => look_unless_hidden(pid))
+    :listed(pids) => pids
     :failed(e) => fail e
     :timed_out | :canceled | :malformed => fail error.other("the listing of /proc was interrupted")
   }
@@ -126,6 +198,13 @@ pub Linux is Processes {
     seen
   }
 
+  fn marking(self, pid: Pid, mark: Str) -> Processes.marking {
+    read_marking(pid, "{mark_variable}={mark}") catch e {
+      if not Process.is_alive(pid) { return :gone }
+      if e.reason is :denied | :missing { :unmarked } else { :failed(e) }
+    }
+  }
+
   // The system checks the start time and sends the signal through one handle to the process.
   fn signal(self, id: ProcessId, kind: unix.SignalKind) -> Processes.signal {
     claim before ProcessControl.signal_exact(pid, start_time, sent) {
@@ -140,6 +219,63 @@ pub Linux is Processes {
       :failed(:missing) => :gone
       :failed(_) => :refused
     }
+  }
+}
+
+// What a stat file says of the program in a thread's memory.
+data Image {
+  has_memory: Bool,  // The kernel's own threads have none, and nor has one that's exiting.
+  code_start: u64,   // This is 0 until the program has been loaded, along with its variables.
+  variables_start: u64,
+  variables_end: u64,
+}
+
+fn read_marking(pid: Pid, entry: Str) -> Processes.marking fails io.Error {
+  first = read_thread_marking("/proc/{pid}", entry)
+  if first is not :gone { return first }
+
+  // A process whose first thread has ended only shows its variables through the others.
+  for thread in io.list_names("/proc/{pid}/task") {
+    if thread == "{pid}" { continue }
+    other = read_thread_marking(
+      "/proc/{pid}/task/{thread}",
+      entry,
+    ) catch io.Error { reason: :missing, .. } {
+      continue
+    }
+
+    if other is not :gone { return other }
+  }
+
+  :gone
+}
+
+// If a thread exits or starts another program, a read of its variables fails, or stops early
+// without saying so. So a read that lacks the entry only counts if the image stayed the same.
+fn read_thread_marking(thread: Path, entry: Str) -> Processes.marking fails io.Error {
+  image = read_image(thread)
+  if not image.has_memory { return :gone }
+  variables = io.read("{thread}/environ") catch e {
+    if read_image(thread) != image { return :changing }
+    fail e
+  }
+
+  if variables.split(0).any(variable => variable == entry) { return :marked }
+  if image.code_start != 0 and read_image(thread) == image { :unmarked } else { :changing }
+}
+
+fn read_image(thread: Path) -> Image {
+  path: Path = "{thread}/stat"
+  parse_image(read_proc_file(path)) else fail io.error(path, :invalid)
+}
+
+fn parse_image(stat: [u8]) -> Image? {
+  fields = (try stat.cut_last(')').1).words().list()
+  Image {
+    has_memory: (try fields.get(20)) != "0",
+    code_start: try (try fields.get(23)).to_u64(),
+    variables_start: try (try fields.get(47)).to_u64(),
+    variables_end: try (try fields.get(48)).to_u64(),
   }
 }
 

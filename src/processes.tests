@@ -74,3 +74,65 @@ test "a read that stops early isn't taken for another boot" {
   Fs.files["/proc/sys/kernel/random/boot_id"] = copy each("", "boot").bytes
   expect current_scope() fails _
 }
+
+// A whole line, as Linux writes it.
+fn long_stat(memory: Int = 4059136, code_start: Int = 9433) -> List<u8> {
+  concat([
+    "77 (sleep) S 70 71 72 0 -1 4194304 421 0 1 0 0 0 0 0 20 0 1 0 23115 {memory} 729 ",
+    "18446744073709551615 {code_start} 9500 1407 0 0 0 0 0 0 1 0 0 17 1 0 0 0 0 0 ",
+    "9600 9700 9800 1410 1420 1420 1490 0\n",
+  ])
+}
+
+fn write_thread(folder: Str, variables: Str) {
+  Fs.files["{folder}/stat"] = long_stat()
+  Fs.files["{folder}/environ"] = variables.bytes.map(byte => if byte == '|' { 0 } else { byte })
+}
+
+fn marking_of(variables: Str) -> Processes.marking {
+  write_thread("/proc/77", variables)
+  Processes.marking(77, "m1")
+}
+
+test "only the exact variable and value are a mark" {
+  expect marking_of(each("LATER_RUN=m1|", "A=1|LATER_RUN=m1|B=2|")) is :marked
+  expect marking_of("A={"x".repeat(100_000)}|LATER_RUN=m1|") is :marked
+  expect marking_of(each("", "LATER_RUN=m|", "LATER_RUN=m12|", "MY_LATER_RUN=m1|")) is :unmarked
+  expect marking_of(each("A=LATER_RUN=m1|", "A=\nLATER_RUN=m1|", "LATER_RUN=m1 |")) is :unmarked
+}
+
+test "variables that may not be read are unmarked, and any other failure fails the search" {
+  write_thread("/proc/77", "LATER_RUN=m1|")
+  Fs.read.answer_next(:failed(:denied))
+  expect find_marked("m1") == Search { found: [], is_complete: true }
+  Fs.read.answer_next(:failed(each(:other, :too_many)))
+  expect find_marked("m1") fails _
+}
+
+test "a process that ends as its variables are read has gone" {
+  write_thread("/proc/77", "LATER_RUN=m1|")
+  Process.live_pids = []
+  Fs.read.answer_next(:failed(:other))
+  expect Processes.marking(77, "m1") is :gone
+}
+
+test "a process that's loading a program isn't taken for unmarked" {
+  write_thread("/proc/77", "")
+  Fs.files["/proc/77/stat"] = long_stat(code_start: 0)
+  expect find_marked("m1") == Search { found: [], is_complete: false }
+}
+
+test "a process whose first thread has ended shows its mark through another" {
+  Fs.files["/proc/77/stat"] = long_stat(memory: 0, code_start: 0)
+  Fs.files["/proc/77/task/77/stat"] = long_stat(memory: 0, code_start: 0)
+  expect Processes.marking(77, "m1") is :gone
+  write_thread("/proc/77/task/78", "LATER_RUN=m1|")
+  expect Processes.marking(77, "m1") is :marked
+}
+
+test "the child of a process that went before it was read is found" {
+  write_thread("/proc/77", "LATER_RUN=m1|")
+  Processes.pids.answer_next(:listed([76]))
+  search = find_marked("m1")
+  expect search.is_complete and search.found.map(process => process.id) == [job]
+}

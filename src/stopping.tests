@@ -6,7 +6,7 @@ import ./records { Pid }
 
 type FewPids = Int where 2 <= it <= 6
 
-data Entry { seen: Sighting, is_ours: Bool, ignores_term: Bool = false }
+data Entry { seen: Sighting, is_ours: Bool, ignores_term: Bool = false, mark: Text? = none }
 
 type Event =
   | nothing
@@ -33,11 +33,12 @@ fn Table.add(
   session: Int,
   is_ours: Bool,
   ignores_term: Bool = false,
+  mark: Str? = none,
 ) {
   if @entries.any((used, entry) => used == pid or entry.seen.session == pid) { return }
   @tick += 1
   seen = Sighting { id: ProcessId { pid, start_time: @tick }, parent, session, has_exited: false }
-  @entries[pid] = Entry { seen, is_ours, ignores_term }
+  @entries[pid] = Entry { seen, is_ours, ignores_term, mark }
 }
 
 fn Table.remove(edit self, pid: Int) {
@@ -49,7 +50,7 @@ fn Table.remove(edit self, pid: Int) {
 
 fn Table.fork(edit self, parent_pid: Int, pid: Pid) {
   parent = copy @entries.get(parent_pid) else return
-  @add(pid, parent_pid, parent.seen.session, parent.is_ours, parent.ignores_term)
+  @add(pid, parent_pid, parent.seen.session, parent.is_ours, parent.ignores_term, parent.mark)
 }
 
 fn Table.play_next_event(edit self) {
@@ -84,6 +85,14 @@ Table is Processes {
     if sim.should_fail("look") { fail io.error("/proc", :too_many) }
     if @entries.has(pid) and @hidden_pid == pid { fail io.error("/proc", :denied) }
     @entries.get(pid)?.seen
+  }
+
+  fn marking(edit self, pid: Pid, mark: Str) -> Processes.marking {
+    @play_next_event()
+    if sim.should_fail("marking") { return :failed(io.error("/proc", :too_many)) }
+    if sim.should_fail("exec") { return :changing }
+    entry = @entries.get(pid) else return :gone
+    if entry.mark == mark { :marked } else { :unmarked }
   }
 
   fn signal(edit self, id: ProcessId, kind: unix.SignalKind) -> Processes.signal {
