@@ -3,10 +3,6 @@
 set -eu
 . "$(dirname "$0")/helpers.sh"
 
-is_running() { [ -e "/proc/$1" ] && ! grep -q '^State:.Z' "/proc/$1/status"; }
-has_lines() { [ "$(wc -l < "$1")" = "$2" ]; }
-expect_gone() { for pid in $(cat "$1"); do ! is_running "$pid" || fail "$1: $pid is still running"; done; }
-
 # Starts a plain child, one in another group, one in another session and one that ignores SIGTERM.
 cat > tree <<'SCRIPT'
 sleeper='echo $$ >> "$0"; exec sleep 60'

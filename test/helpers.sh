@@ -34,3 +34,7 @@ mark_of() { sed 's/.*"mark":"\([^"]*\)".*/\1/' "$1/receipt.json"; }
 
 # A job for `sh -c` that waits until the file named by its first argument exists.
 await_file='for _ in $(seq 1200); do [ -e "$0" ] && break; sleep 0.05; done'
+
+is_running() { [ -e "/proc/$1" ] && ! grep -q '^State:.Z' "/proc/$1/status"; }
+has_lines() { [ "$(wc -l < "$1")" = "$2" ]; }
+expect_gone() { for pid in $(cat "$1"); do ! is_running "$pid" || fail "$1: $pid is still running"; done; }
