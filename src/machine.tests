@@ -11,11 +11,17 @@ import ./main
 import ./processes { Processes, Sighting }
 import ./records { Pid, ProcessId, Receipt }
 
+pub type Stopper = term | kill | nothing
+
+// A process that's only in the table, and has no tie to a job by its parent or its session.
+pub data Stray { mark: Text?, stopped_by: Stopper }
+
 // Shows the scene's processes. Each started at the tick that equals its pid. In a simulation, any
 // operation may fail.
 pub shared type SceneProcesses {
   pub boot_count: Int = 1,
   pub unkillable: Sighting? = none,  // one that has changed its user, say
+  pub strays: Map<Int, Stray> = Map(),
 }
 
 pub SceneProcesses is Processes {
@@ -29,13 +35,19 @@ pub SceneProcesses is Processes {
     :listed(List.filled_by(100, n => unix.first_child_pid + n).filter_map(pid => Pid.of(pid)))
   }
 
-  fn marking(self, _pid: Pid, _mark: Str) -> Processes.marking {
+  fn marking(self, pid: Pid, mark: Str) -> Processes.marking {
     if sim.should_fail("marking") { return :failed(io.error("/proc", :too_many)) }
-    :unmarked
+    if @strays.get(pid) is some(stray) and stray.mark == mark { :marked } else { :unmarked }
   }
 
-  fn signal(self, id: ProcessId, kind: unix.SignalKind) -> Processes.signal {
+  fn signal(edit self, id: ProcessId, kind: unix.SignalKind) -> Processes.signal {
     if @unkillable?.id == id or sim.should_fail("signal") { return :refused }
+    if @strays.get(id.pid)?.stopped_by is some(stopper) {
+      if stopper is :nothing { return :refused }
+      if kind is :kill or (kind is :term and stopper is :term) { @strays.swap_remove(id.pid) }
+      return :sent
+    }
+
     if id.start_time == id.pid and ProcessControl.signal(id.pid, kind) is :done {
       :sent
     } else {
@@ -45,7 +57,7 @@ pub SceneProcesses is Processes {
 
   fn look(self, pid: Pid) -> Sighting? fails io.Error {
     if @unkillable?.id.pid == pid { return @unkillable }
-    if not Process.is_alive(pid) { return none }
+    if not Process.is_alive(pid) and not @strays.has(pid) { return none }
     if sim.should_fail("look") { fail io.error("/proc", :too_many) }
     Sighting { id: ProcessId { pid, start_time: pid }, parent: 1, session: pid, has_exited: false }
   }
@@ -87,7 +99,7 @@ pub fn on_machine(scene: fn()) {
 // Starts the run q3.
 pub fn start_job(steps: Str) { expect run_command("start q3 job {steps}").exit_code == 0 }
 
-fn receipt() -> Receipt {
+pub fn receipt() -> Receipt {
   json.try_decode<Receipt>(read_file("q3/receipt.json") else "") else panic("q3 has a receipt")
 }
 
@@ -103,3 +115,6 @@ pub fn job_child() -> Sighting {
   parent = receipt().job.pid
   Sighting { id: ProcessId { pid, start_time: pid }, parent, session: parent, has_exited: false }
 }
+
+// The scene never gets as far as this pid, or the next few.
+pub const first_stray_pid = unix.first_child_pid + 90

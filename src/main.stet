@@ -110,6 +110,12 @@ fn cancel(run: Run) -> u8 {
         and (processes.was_seen_gone(run.receipt.job) or run.was_other_boot_seen()))
   }
 
+  // In the run's boot and container, a whole search has to have found its mark on nobody.
+  claim if succeeds and result == 0 and run.receipt.mark is some(mark) {
+    processes.was_mark_seen_gone(mark)
+      or any processes.current_scope() returned scope { scope != run.receipt.scope }
+  }
+
   claim before stopping.ask_keeper(id, scope) {
     id == run.receipt.keeper and scope == run.receipt.scope
   }

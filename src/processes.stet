@@ -85,6 +85,10 @@ pub fn find_marked(mark: Str) -> Search {
   Search { found, is_complete: false }
 }
 
+pub spec fn was_mark_seen_gone(mark: Str) -> Bool {
+  last find_marked(asked) returned search and asked == mark and search.is_complete and search.found.is_empty()
+}
+
 type Verdict = marked(Sighting) | unmarked | gone | changing
 
 spec fn was_marked(process: Sighting, mark: Str) -> Bool {

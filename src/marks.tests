@@ -1,0 +1,61 @@
+// Cancels runs that have left processes behind, on the simulated machine.
+import server/scenarios { read_file, run_command, wait }
+import ./machine {
+  SceneProcesses, Stopper, Stray, first_stray_pid, headline, job_process, keeper_process,
+  on_machine, receipt, start_job,
+}
+import ./processes { Processes }
+
+with scenarios, Processes = SceneProcesses {}
+
+type Stage = running | orphaned | abandoned | finished
+
+fn start_run(stage: Stage) {
+  start_job(if stage is :finished { "say=done" } else { "sleep=3600" })
+  if stage is :orphaned | :abandoned { keeper_process().signal(:kill) }
+  wait(1s)
+  if stage is :abandoned { job_process().signal(:kill) }
+  wait(1s)
+  expect headline().starts_with(stage.name)
+}
+
+type Owner = this_run | another_run | nobody
+
+fn add_stray(owner: Owner, stopped_by: Stopper) {
+  mark: Text? = match owner {
+    :this_run => receipt().mark
+    :another_run => "another"
+    :nobody => none
+  }
+
+  pid = first_stray_pid + Processes.strays.size
+  Processes.strays[pid] = Stray { mark, stopped_by }
+}
+
+type Strays = List<(Owner, Stopper)> where it.size <= 5
+
+test "a cancel stops just the run's own strays, and exits with 0 exactly if none is left" (
+  strays: Strays,
+) {
+  on_machine(() => {
+    stage = each(Stage.all)
+    start_run(stage)
+    for (owner, stopper) in strays { add_stray(owner, stopper) }
+    ending = read_file("q3/ending.json")
+
+    report = run_command("cancel q3")
+    for at, (owner, stopper) in strays {
+      expect Processes.strays.has(first_stray_pid + at)
+        == (owner is not :this_run or stopper is :nothing)
+    }
+
+    if strays.has((:this_run, :nothing)) {
+      expect report.exit_code == if stage is :running { 1 } else { 2 }
+      expect report.stderr.contains("couldn't be killed")
+    } else {
+      expect report.exit_code == 0
+    }
+
+    if stage is not :running { expect read_file("q3/ending.json") == ending }
+  })
+}
