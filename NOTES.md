@@ -5,8 +5,6 @@
 - **What if the job leaves background processes?** As with `job | tee log`, the run lasts until the job has exited and its output has been closed. So an ending always covers all of the output.
 - **Is "orphaned" a job that has outlived its keeper?** It's taken to be. Once that job has gone too, the run is called "abandoned", since nobody saw how it ended.
 - **Should an orphan live on as if it had a keeper?** Today its next write gets SIGPIPE, which ends most jobs. The alternative is to let the job write straight to `output`, but then a full disk fails its writes, and `> /dev/stdout` empties the file.
-- **Should a cancel reach what an orphan leaves behind?** Once an orphan's own process has gone, as a shell does at that SIGPIPE, nothing proves that its children are the job's. The run is abandoned, and `cancel` exits with 0 while they work on. The same happens if an orphan's cancel is interrupted during the grace period. The alternative is to mark the job's processes, by a variable or a control group.
-- **Is a daemon part of the job?** One that has left the job's session and lost its parent survives a cancel, which exits with 0. And a background process that has let go of the output outlives a finished run, and can't be canceled. The alternative is for the keeper to adopt them, as a subreaper, and wait for them all.
 - **How are containers told apart?** By when their process 1 started. Two containers of one boot are taken for the same one if both hide it, or if both started in the same hundredth of a second. An orphan in one then looks abandoned from the other, which is an exception to rule 6. The alternative is to record the pid namespace's number as well, which /proc doesn't hide.
 
 ## Rules that must always hold
@@ -16,6 +14,9 @@
 4. A process that only has my job's old number, or its keeper's, is never taken for either, and is never signaled.
 5. No job runs without a receipt, and a new run never overwrites an earlier one.
 6. A failure to read /proc never has my live job called abandoned or lost, or lets `cancel` exit with 0 while it runs.
+7. When `cancel` exits with 0 in my run's boot and container, no process that visibly carries its mark is still running.
+8. A cancel never signals a stranger, even one who takes a marked process's number in the middle of the search.
+9. A recorded ending never changes.
 
 ## Other rules
 - The job gets the caller's working folder and variables, apart from those that begin with `STET_`. It has no input and no terminal, and none of the caller's other open files, so a shell's `<(…)` doesn't reach it.
@@ -31,7 +32,11 @@
 - An orphan's output is no longer spooled, and its next write gets SIGPIPE. `wait` lasts until the orphan has gone. Only the job's own process counts for that, and not its children.
 - Where /proc hides other users' processes (`hidepid`), a job that has changed its user, as under `sudo`, can't be told from a stranger who has its old pid. So it can't be canceled, and without a keeper the run is unreachable until that pid is free.
 - A run whose folder is seen from another machine, with no keeper holding the lock, is called lost.
-- A cancel reaches the job's session and its descendants, however deep. It misses a daemon that has left both, a process that /proc hides, the children of an orphan that has gone, and a process that's forked during the cancel just as the last process that leads to it dies. If such a process holds the output open, the keeper gives up on it after 5 seconds.
+- A cancel reaches the job's session and its descendants, however deep, and their sessions. It also reaches each process that was started with exactly the run's mark, and that process's descendants. Sharing a session with a marked process isn't enough. A process whose variables the user may not read counts as unmarked.
+- Marked processes are stopped whether the run is running, orphaned, abandoned or finished, but only in the receipt's boot and container. A succeeded run whose leftovers are canceled has still succeeded. A run with an older receipt has no mark, so once it's abandoned or finished, a cancel stops nothing.
+- A cancel misses a process that /proc hides, and an unmarked one that nothing leads to, even if that's because it was forked just as its parent died. If such a process holds the output open, the keeper gives up on it after 5 seconds.
+- If a process can't be stopped, or the search fails, `cancel` says so. It exits with 1 where the ending warns of survivors, and otherwise with 2. A search also fails if processes come and go too fast for it to read them all, until 10 seconds after the grace period.
+- A run that a job starts with `later start` is its own. Once that start has returned, canceling the outer run spares the inner keeper and job.
 - Once a cancel has sent SIGTERM, it carries on through failed reads of /proc, until 10 seconds after the grace period. If it then gives up on a child, but the job has exited and its output is closed, the run still ends as canceled, with a warning that some of its processes may still be running, and keeper.log says what went wrong. While the run lasts, another cancel searches afresh, and the ending goes by the last one.
 - SIGTERM to the keeper, as at a shutdown, is a cancel, even if the job exits before the keeper can act on it. It ignores SIGHUP and SIGINT. Other fatal signals, such as SIGQUIT, kill it and leave an orphan.
 - A bookmark begins at the first byte, and its name is any file name. A read that fails or is cut off leaves it where it was. Bytes count as read once they've been written to standard output, even if a pipe's reader then drops them.

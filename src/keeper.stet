@@ -90,8 +90,10 @@ fn keep_run(run: Path, command: Words, grace: Duration, signals: sockets.SignalQ
       and (any processes.identify(pid) returned id { id == saved.job and Exec.pid returned pid })
   }
 
-  claim before stopping.stop_job(id, scope, _) {
-    any save_receipt(_, saved) returned _ { id == saved.job and scope == saved.scope }
+  claim before stopping.stop_job(id, scope, _, sought) {
+    any save_receipt(_, saved) returned _ {
+      id == saved.job and scope == saved.scope and sought == saved.mark
+    }
   }
 
   // The ending comes after the output, and has the exit that the system reported.
@@ -218,7 +220,7 @@ fn receive_cancel(signals: sockets.SignalQueue, wait: Duration) -> Bool {
 fn try_to_stop(receipt: Receipt) -> Cancel {
   tasks.uncanceled(
     forever,
-    () => stopping.stop_job(receipt.job, receipt.scope, receipt.grace),
+    () => stopping.stop_job(receipt.job, receipt.scope, receipt.grace, receipt.mark),
   ) catch e {
     Log.line("the job wasn't stopped: {e}")
     return :given_up

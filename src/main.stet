@@ -5,6 +5,7 @@ import io
 import ./keeper
 import ./processes
 import ./reading
+import ./records { Ending, Receipt }
 import ./reports
 import ./runs { Run }
 import ./states
@@ -120,10 +121,30 @@ fn cancel(run: Run) -> u8 {
     id == run.receipt.keeper and scope == run.receipt.scope
   }
 
-  claim before stopping.stop_job(id, scope, _) {
-    id == run.receipt.job and scope == run.receipt.scope
+  claim before stopping.stop_job(id, scope, _, mark) {
+    (id is none or id == run.receipt.job)
+      and scope == run.receipt.scope
+      and mark == run.receipt.mark
   }
 
+  state = stop_run(run) catch e {
+    // An ending that warns of survivors is still reported, with its own code.
+    now = run.state()
+    if now is not :finished(Ending { may_have_survivors: true, .. }) { fail e }
+    Log.line("later: {e}")
+    now
+  }
+
+  Console.print(reports.headline(state))
+  if state is :running {
+    Log.line("later: the run hasn't ended. Its keeper.log may say why")
+  }
+
+  if state.is_over() { 0 } else { state.exit_code() }
+}
+
+// Returns the state that the run is left in.
+fn stop_run(run: Run) -> states.State {
   receipt = run.receipt
   if run.state() is :running {
     stopping.ask_keeper(receipt.keeper, receipt.scope)
@@ -132,15 +153,21 @@ fn cancel(run: Run) -> u8 {
   }
 
   // The keeper may have died long ago, or just now.
-  if run.state() is :orphaned { stopping.stop_job(receipt.job, receipt.scope, receipt.grace) }
-
   state = run.state()
-  Console.print(reports.headline(state))
-  if state is :running {
-    Log.line("later: the run hasn't ended. Its keeper.log may say why")
+  if state is :orphaned {
+    stopping.stop_job(receipt.job, receipt.scope, receipt.grace, receipt.mark)
+    return run.state()
   }
 
-  if state.is_over() { 0 } else { state.exit_code() }
+  // Even a keeper that was asked may have ended the run before it read the request.
+  if state is :finished(_) | :abandoned { stop_leftovers(receipt) }
+  state
+}
+
+fn stop_leftovers(receipt: Receipt) {
+  if processes.current_scope() == receipt.scope {
+    stopping.stop_job(none, receipt.scope, receipt.grace, receipt.mark)
+  }
 }
 
 // The command may follow a `--`.

@@ -85,8 +85,12 @@ pub fn find_marked(mark: Str) -> Search {
   Search { found, is_complete: false }
 }
 
+// The last search read everyone, and any process that it found has been seen gone.
 pub spec fn was_mark_seen_gone(mark: Str) -> Bool {
-  last find_marked(asked) returned search and asked == mark and search.is_complete and search.found.is_empty()
+  last find_marked(asked) returned search
+    and asked == mark
+    and search.is_complete
+    and every process in search.found { was_seen_gone(process.id) }
 }
 
 type Verdict = marked(Sighting) | unmarked | gone | changing

@@ -2,6 +2,7 @@
 //
 // The job leads a session, but signaling a session or a group by its number could hit a stranger
 // who has been given that number. So each member is found, and signaled by pid and start time.
+// Those that have lost every tie to the job are found by the run's mark.
 import error
 import tasks
 import unix
@@ -17,33 +18,45 @@ const poll_interval = 50ms
 // find nothing but processes that are younger than the search.
 const max_young_surveys = 8
 
+// A process that's to be stopped. Each leads to its children. The job's relatives, which are the
+// job and all that it leads to, also lead to the rest of their session. The others don't, since a
+// marked process may be in anyone's session.
+data Member { seen: Sighting, is_relative: Bool }
+
 // Sends SIGTERM, and SIGKILL to whatever is left after the grace period. Fails if any survive.
-pub fn stop_job(job: ProcessId, scope: Scope, grace: Duration) {
+// `job` is none if it's known to have ended, and `mark` if the receipt is too old to have one.
+pub fn stop_job(job: ProcessId?, scope: Scope, grace: Duration, mark: Text? = none) {
   claim before Processes.signal(_, _) {
     any processes.current_scope() returned current { current == scope }
   }
 
   claim before Processes.signal(_, _) {
-    any processes.find(id) returned found { id == job and found is not none }
+    mark is not none or any processes.find(id) returned found { id == job and found is not none }
   }
 
-  // Only the job and what a survey found are signaled. A survey starts from the job alone, or from
-  // what an earlier one found. So a chain of witnesses leads from the job to each of them.
+  // Only the job and what a survey found are signaled. A survey starts from nobody, the job alone
+  // or what an earlier one found. So a chain of witnesses leads to each from the job or from its
+  // mark.
   claim before Processes.signal(id, _) { id == job or was_found(id) }
-  claim before survey(known) {
-    (any survey(_) returned found { found == known })
-      or (last processes.find(id) returned some(seen) and id == job and known == [seen])
+  claim before survey(_, asked) { asked == mark }
+  claim before survey(known, _) {
+    known.is_empty()
+      or (any survey(_, _) returned found { found.members == known })
+      or (last processes.find(id) returned some(seen)
+        and id == job
+        and known == [Member { seen, is_relative: true }])
   }
 
   // It succeeds only once the job has been seen gone, and so has all that a survey ever found.
-  claim if succeeds { processes.was_seen_gone(job) }
+  claim if succeeds and job is some(id) { processes.was_seen_gone(id) }
+  claim if succeeds and mark is some(value) { processes.was_mark_seen_gone(value) }
   claim if succeeds {
     every id: ProcessId { not was_found(id) or processes.was_seen_gone(id) }
   }
 
   check_scope(scope)
-  leader = processes.find(job) else return
-  var members = gather(leader)
+  var members = gather(job, mark)
+  if members.is_empty() and mark is none { return }
   signal_all(members, :term)
   signal_all(members, :cont)  // A stopped process can't act on SIGTERM.
 
@@ -52,15 +65,16 @@ pub fn stop_job(job: ProcessId, scope: Scope, grace: Duration) {
   var was_empty = false
   loop {
     invariant accounts_for_all(members, job)
-    invariant any survey(_) returned found { found == members }
+    invariant any survey(_, _) returned found { found.members == members }
 
     waited = Clock.monotonic() - began
     is_overdue = waited > grace + kill_wait
     is_empty = {
-      members = survey(members)
-      members.all(member => member.has_exited)
+      found = survey(members, mark)
+      members = found.members
+      found.is_complete and members.all(member => member.seen.has_exited)
     } catch e {
-      // If the job's own process has gone by now, no later cancel could find the rest.
+      // If the job's own process has gone by now, no later cancel could find the unmarked.
       if is_overdue { fail e }
       false
     }
@@ -68,6 +82,10 @@ pub fn stop_job(job: ProcessId, scope: Scope, grace: Duration) {
     if is_empty and was_empty { return }
     was_empty = is_empty
     if not is_empty and is_overdue {
+      if members.all(member => member.seen.has_exited) {
+        fail error.other("the search for the job's processes couldn't keep up with the machine")
+      }
+
       fail error.other("some of the job's processes couldn't be killed")
     }
 
@@ -98,60 +116,118 @@ fn check_scope(scope: Scope) {
 
 // Each survey can reach one generation further among the processes that have left the session. This
 // has to come before any signal, since a parent that dies no longer leads to its children.
-fn gather(leader: Sighting) -> List<Sighting> {
-  elders = Set.of(processes.scan().map(process => process.id))
-  var members: List<Sighting> = [leader], young_surveys = 0
-  while young_surveys < max_young_surveys {
-    invariant accounts_for_all(members, leader.id)
+fn gather(job: ProcessId?, mark: Text?) -> List<Member> {
+  var members = List<Member>(), young_surveys = 0
+  if job is some(id) and processes.find(id) is some(seen) {
+    members = [Member { seen, is_relative: true }]
+  } else if mark is none {
+    return []
+  }
 
-    // A member that has moved to a new session may lead to others there, so it's news too.
-    known = Set.of(members.map(member => (member.id, member.session)))
-    members = survey(members)
-    news = members.filter(member => not known.has((member.id, member.session)))
-    if news.is_empty() { break }
-    if not news.any(member => elders.has(member.id)) { young_surveys += 1 }
+  elders = Set.of(processes.scan().map(process => process.id))
+  while young_surveys < max_young_surveys {
+    invariant accounts_for_all(members, job)
+
+    known = Set.of(members.map(member => member.standing()))
+    found = survey(members, mark)
+    members = found.members
+    news = members.filter(member => not known.has(member.standing()))
+    if news.is_empty() and found.is_complete { break }
+    if not news.any(member => elders.has(member.seen.id)) { young_surveys += 1 }
   }
 
   members
 }
 
-// Returns the known members that are still there, and their children and fellow session members.
-//
-// A parent's or a session's number only counts if a known member vouches for it, by still having it
-// after the scan. That member had it all through the scan, so nobody else can have been given it.
-fn survey(known: [Sighting]) -> List<Sighting> {
-  claim before processes.find(_) { processes.scan returned _ }
-  claim processes.scan.calls.size <= 1
+// A member that has moved to a new session, or turns out to be a relative, may lead to others.
+fn Member.standing(self) -> (ProcessId, Int, Bool) { (@seen.id, @seen.session, @is_relative) }
+
+// It's complete unless the search for the mark wasn't.
+data Survey { members: List<Member>, is_complete: Bool }
+
+// Returns the known members that are still there, those that they lead to, and all that are marked.
+fn survey(known: [Member], mark: Text?) -> Survey {
+  claim before follow(from) { from == known }
+  claim before processes.find_marked(asked) { mark is some(value) and asked == value }
   claim if succeeds {
-    every found in result {
-      has_process(known, found.id)
-        or (was_scanned(found)
-          and any member in known { is_kin(found, member) and was_witness(member) })
+    every found in result.members {
+      (any follow(_) returned led_to { led_to.has(found) })
+        or (not found.is_relative
+          and any processes.find_marked(_) returned search { search.found.has(found.seen) })
     }
   }
 
   // No member is dropped, or taken for dead, unless it was seen gone.
   claim if succeeds {
     every member in known {
-      has_process(result, member.id) or processes.was_seen_gone(member.id)
+      has_process(result.members, member.seen.id) or processes.was_seen_gone(member.seen.id)
     }
   }
 
   claim if succeeds {
-    every found in result { processes.was_seen(found) }
+    every found in result.members { processes.was_seen(found.seen) }
+  }
+
+  claim if succeeds and mark is some(value) {
+    last processes.find_marked(asked) returned search
+      and asked == value
+      and result.is_complete == search.is_complete
+      and every process in search.found { has_process(result.members, process.id) }
+  }
+
+  members = follow(known)
+  wanted = mark else return Survey { members, is_complete: true }
+
+  // This comes last, so that a short-lived process is still there when it's signaled.
+  marked = processes.find_marked(wanted)
+  others = marked.found.filter(seen => not members.any(member => member.seen.id == seen.id))
+  Survey {
+    members: members + others.map(seen => Member { seen, is_relative: false }),
+    is_complete: marked.is_complete,
+  }
+}
+
+// Returns the known members that are still there, and those that they lead to.
+//
+// A parent's or a session's number only counts if a known member vouches for it, by still having it
+// after the scan. That member had it all through the scan, so nobody else can have been given it.
+fn follow(known: [Member]) -> List<Member> {
+  claim before processes.find(_) { processes.scan returned _ }
+  claim processes.scan.calls.size <= 1
+  claim if succeeds {
+    every found in result {
+      any member in known {
+        (member.is_relative or not found.is_relative)
+          and (member.seen.id == found.seen.id
+            or (was_scanned(found.seen)
+              and is_kin(found.seen, member)
+              and was_witness(member.seen)))
+      }
+    }
+  }
+
+  claim if succeeds {
+    every member in known {
+      has_process(result, member.seen.id) or processes.was_seen_gone(member.seen.id)
+    }
+  }
+
+  claim if succeeds {
+    every found in result { processes.was_seen(found.seen) }
   }
 
   var everyone = processes.scan()
-  var witnesses = List<Sighting>()
+  var witnesses = List<Member>()
   for at, member in known {
-    invariant every witness in witnesses { known.has(witness) and was_witness(witness) }
+    invariant every witness in witnesses { known.has(witness) and was_witness(witness.seen) }
     invariant every process in everyone { processes.was_seen(process) }
     invariant every earlier in known[..at] {
-      has_process(everyone, earlier.id) or processes.was_seen_gone(earlier.id)
+      (any process in everyone { process.id == earlier.seen.id })
+        or processes.was_seen_gone(earlier.seen.id)
     }
 
-    now = processes.find(member.id) else continue
-    if now.session == member.session { witnesses.push(member) }
+    now = processes.find(member.seen.id) else continue
+    if now.session == member.seen.session { witnesses.push(member) }
 
     // A scan skips a process that it can't read, which mustn't lose a member.
     if not everyone.any(process => process.id == now.id) { everyone.push(now) }
@@ -160,23 +236,24 @@ fn survey(known: [Sighting]) -> List<Sighting> {
   members_among(everyone, known, witnesses)
 }
 
-spec fn has_process(group: [Sighting], id: ProcessId) -> Bool {
-  any seen in group { seen.id == id }
+spec fn has_process(group: [Member], id: ProcessId) -> Bool {
+  any member in group { member.seen.id == id }
 }
 
 spec fn was_found(id: ProcessId) -> Bool {
-  any survey(_) returned found { has_process(found, id) }
+  any survey(_, _) returned found { has_process(found.members, id) }
 }
 
 // The job, and each process that has been found since, is among these or was seen gone.
-spec fn accounts_for_all(members: [Sighting], job: ProcessId) -> Bool {
+spec fn accounts_for_all(members: [Member], job: ProcessId?) -> Bool {
   every id: ProcessId {
     (id != job and not was_found(id)) or has_process(members, id) or processes.was_seen_gone(id)
   }
 }
 
-spec fn is_kin(process: Sighting, member: Sighting) -> Bool {
-  process.parent == member.id.pid or process.session == member.session
+spec fn is_kin(process: Sighting, member: Member) -> Bool {
+  process.parent == member.seen.id.pid
+    or (member.is_relative and process.session == member.seen.session)
 }
 
 spec fn was_scanned(process: Sighting) -> Bool {
@@ -187,31 +264,53 @@ spec fn was_witness(member: Sighting) -> Bool {
   any processes.find(_) returned some(now) { now.id == member.id and now.session == member.session }
 }
 
-spec fn belongs(process: Sighting, known: [Sighting], witnesses: [Sighting]) -> Bool {
+spec fn belongs(process: Sighting, known: [Member], witnesses: [Member]) -> Bool {
   has_process(known, process.id) or any witness in witnesses { is_kin(process, witness) }
 }
 
-fn members_among(everyone: [Sighting], known: [Sighting], witnesses: [Sighting]) -> List<Sighting> {
+spec fn is_related(process: Sighting, known: [Member], witnesses: [Member]) -> Bool {
+  (any member in known { member.is_relative and member.seen.id == process.id })
+    or any witness in witnesses { witness.is_relative and is_kin(process, witness) }
+}
+
+fn members_among(everyone: [Sighting], known: [Member], witnesses: [Member]) -> List<Member> {
   // Without a witness, no number brings in a process that wasn't known before.
   claim if witnesses.is_empty() {
-    every found in result { known.any(member => member.id == found.id) }
+    every found in result { known.any(member => member.seen.id == found.seen.id) }
   }
 
-  // With witnesses, it adds all of their children and fellow session members, and nobody else.
-  claim every found in result { everyone.has(found) and belongs(found, known, witnesses) }
+  // With witnesses, it adds all that they lead to, and nobody else.
+  claim every found in result {
+    everyone.has(found.seen) and belongs(found.seen, known, witnesses)
+  }
+
+  claim every found in result {
+    found.is_relative == is_related(found.seen, known, witnesses)
+  }
+
   claim every process in everyone {
-    if belongs(process, known, witnesses) { result.has(process) }
+    if belongs(process, known, witnesses) {
+      any found in result { found.seen == process }
+    }
   }
 
-  everyone.filter(process => {
-    known.any(member => member.id == process.id)
-      or witnesses.any(
-        witness => process.session == witness.session or process.parent == witness.id.pid
-      )
+  reached = everyone.filter(process => {
+    known.any(member => member.seen.id == process.id)
+      or witnesses.any(witness => witness.leads_to(process))
+  })
+
+  reached.map(seen => Member {
+    seen,
+    is_relative: known.any(member => member.is_relative and member.seen.id == seen.id)
+      or witnesses.any(witness => witness.is_relative and witness.leads_to(seen)),
   })
 }
 
+fn Member.leads_to(self, process: Sighting) -> Bool {
+  process.parent == @seen.id.pid or (@is_relative and process.session == @seen.session)
+}
+
 // A member that can't be signaled mustn't spare the others. It's noticed when it doesn't go.
-fn signal_all(members: [Sighting], kind: unix.SignalKind) {
-  for member in members { _ = Processes.signal(member.id, kind) }
+fn signal_all(members: [Member], kind: unix.SignalKind) {
+  for member in members { _ = Processes.signal(member.seen.id, kind) }
 }

@@ -264,9 +264,9 @@ test "a known child that /proc comes to hide is killed, or else reported" {
 
 test "a known member that one scan misses isn't forgotten" {
   add_job()
-  leader = Processes.entries[2].seen
+  leader = Member { seen: Processes.entries[2].seen, is_relative: true }
   Processes.pids.answer_next(:listed([]))
-  expect survey([leader]) == [leader]
+  expect survey([leader], none).members == [leader]
 }
 
 test "a job that /proc hides isn't reported as stopped" {

@@ -57,8 +57,8 @@ expect_text out 'the job has exited, but something holds its output open'
 expect_exit 0 later cancel leftover
 expect_gone leftover.pids
 
-# A daemon that has escaped with the output open doesn't hold up the ending for ever.
-later start escaped sh -c '(setsid sh -c "$0" release &); echo ready' "$await_file"
+# A daemon that has dropped its mark and escaped with the output open doesn't hold up the ending for ever.
+later start escaped sh -c '(env -u LATER_RUN setsid sh -c "$0" release &); echo ready' "$await_file"
 eventually grep -q '^State:.Z' "/proc/$(pid_of escaped job)/status"
 sleep 1
 expect_exit 0 later cancel escaped
