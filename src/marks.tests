@@ -1,4 +1,5 @@
 // Cancels runs that have left processes behind, on the simulated machine.
+import tasks
 import server/scenarios { read_file, run_command, wait }
 import ./machine {
   SceneProcesses, Stopper, Stray, first_stray_pid, headline, job_process, keeper_process,
@@ -57,5 +58,23 @@ test "a cancel stops just the run's own strays, and exits with 0 exactly if none
     }
 
     if stage is not :running { expect read_file("q3/ending.json") == ending }
+  })
+}
+
+test "several cancels at once all succeed" {
+  on_machine(() => {
+    start_run(each(Stage.all))
+    add_stray(:this_run, :kill)
+    expect tasks.map_index(3, _ => run_command("cancel q3").exit_code) == [0, 0, 0]
+    expect Processes.strays.is_empty()
+  })
+}
+
+test "a mark isn't looked for in another boot" {
+  on_machine(() => {
+    start_run(each(Stage.abandoned, :finished))
+    add_stray(:this_run, :term)
+    Processes.boot_count += 1
+    expect run_command("cancel q3").exit_code == 0 and Processes.strays.size == 1
   })
 }

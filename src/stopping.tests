@@ -22,6 +22,7 @@ shared type Table {
   tick: Int = 0,
   is_unkillable: Bool = false,
   hidden_pid: Int? = none,
+  changing_pid: Int? = none,
   received: List<(Entry, unix.SignalKind)> = [],
 }
 
@@ -90,7 +91,7 @@ Table is Processes {
   fn marking(edit self, pid: Pid, mark: Str) -> Processes.marking {
     @play_next_event()
     if sim.should_fail("marking") { return :failed(io.error("/proc", :too_many)) }
-    if sim.should_fail("exec") { return :changing }
+    if @changing_pid == pid or sim.should_fail("exec") { return :changing }
     entry = @entries.get(pid) else return :gone
     if entry.mark == mark { :marked } else { :unmarked }
   }
@@ -281,4 +282,61 @@ test "a stranger that /proc hides doesn't get in the way" {
   Processes.hidden_pid = 6
   stop_job(job, here, 1s)
   expect pids_sent(:term) == [2]
+}
+
+const our_mark = "m1"
+
+test "a stranger who takes a marked process's pid at any moment is spared" {
+  Processes.add(3, parent: 1, session: 3, is_ours: true, ignores_term: true, mark: our_mark)
+  Processes.events = [Event.strangers_take_over(3)] + List.filled(each(0..60), Event.nothing)
+  stop_job(none, here, 100ms, our_mark)
+  expect Processes.received.all(((entry, _)) => entry.is_ours)
+  expect Processes.entries.all((_, entry) => not entry.is_ours)
+}
+
+test "however processes come and go, no marked one is left, and no stranger is signaled" (
+  events: List<Event>,
+  ignores_term: Bool,
+) {
+  Processes.add(2, parent: 1, session: 2, is_ours: false, mark: "another")
+  for pid in 3..=4 { Processes.add(pid, 2, 2, true, ignores_term, our_mark) }
+  Processes.events = events
+  stop_job(none, here, 100ms, our_mark)
+  expect Processes.received.all(((entry, _)) => entry.is_ours)
+  expect Processes.entries.all((_, entry) => not entry.is_ours)
+}
+
+test "a marked process leads to its descendants, and only the job's relatives to their sessions" {
+  add_job()
+  Processes.add(3, parent: 2, session: 3, is_ours: true, mark: our_mark)
+  Processes.add(4, parent: 3, session: 4, is_ours: true, mark: our_mark)
+  Processes.add(5, parent: 1, session: 4, is_ours: true)
+
+  Processes.add(10, parent: 1, session: 10, is_ours: true, mark: our_mark)
+  Processes.add(11, parent: 10, session: 11, is_ours: true)
+  Processes.add(12, parent: 11, session: 11, is_ours: true, ignores_term: true)
+  Processes.add(13, parent: 1, session: 10, is_ours: false)
+  Processes.add(14, parent: 1, session: 11, is_ours: false)
+  began = Clock.monotonic()
+  stop_job(job, here, 30s, our_mark)
+  expect pids_sent(:term).sorted() == [2, 3, 4, 5, 10, 11, 12] and pids_sent(:kill) == [12]
+  expect 30s <= Clock.monotonic() - began < 31s
+}
+
+test "whichever read or signal fails, a stop succeeds only once the marked process has gone" {
+  Processes.add(3, parent: 1, session: 3, is_ours: true, ignores_term: true, mark: our_mark)
+  is_stopped = simulate(only: [:error], () => {
+    stop_job(none, here, 100ms, our_mark) catch _ { return false }
+    true
+  })
+
+  if is_stopped or not Processes.received.is_empty() { expect Processes.entries.is_empty() }
+}
+
+test "a process that can never be read fails the search, but doesn't save the job" {
+  add_job()
+  Processes.add(6, parent: 1, session: 6, is_ours: false)
+  Processes.changing_pid = 6
+  expect stop_job(job, here, 0s, our_mark) fails _
+  expect Processes.entries.keys() == [6]
 }
