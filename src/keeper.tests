@@ -5,7 +5,8 @@ import server/scenarios {
   start_command, wait,
 }
 import ./machine {
-  SceneProcesses, headline, job_child, job_process, keeper_process, on_machine, start_job,
+  SceneProcesses, block_ending, headline, job_child, job_process, keeper_process, on_machine,
+  start_job, unblock_ending,
 }
 import ./processes { Processes }
 
@@ -141,7 +142,7 @@ test "a cancel that the keeper can't carry out is reported, and can be repeated"
     start_job("sleep=3600")
     Processes.pids.answer_next(:failed(io.Error { path: "/proc", reason: :too_many }))
     first = run_command("cancel q3")
-    expect first.exit_code == 3 and first.stderr.contains("keeper.log")
+    expect first.exit_code == 2 and first.stderr.contains("keeper.log")
     expect (read_file("q3/keeper.log") else "").contains("the job wasn't stopped")
     expect run_command("cancel q3").stdout.starts_with("finished: canceled")
   })
@@ -215,12 +216,6 @@ test "no answer about a finished run depends on its empty files" {
     expect collect_every_way("bo") == answers
   })
 }
-
-fn block_ending() {
-  main_host().run_function(() => io.make_folders("q3/ending.json"))
-}
-
-fn unblock_ending() { main_host().run_function(() => io.remove("q3/ending.json")) }
 
 test "an ending is saved once the folder that had its name has gone" {
   on_machine(() => {

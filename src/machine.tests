@@ -5,7 +5,7 @@ import json
 import sim
 import tasks
 import unix
-import server/scenarios { HostProcess, process_with_pid, read_file, run_command }
+import server/scenarios { HostProcess, main_host, process_with_pid, read_file, run_command }
 import ./keeper
 import ./main
 import ./processes { Processes, Sighting }
@@ -118,3 +118,9 @@ pub fn job_child() -> Sighting {
 
 // The scene never gets as far as this pid, or the next few.
 pub const first_stray_pid = unix.first_child_pid + 90
+
+pub fn block_ending() {
+  main_host().run_function(() => io.make_folders("q3/ending.json"))
+}
+
+pub fn unblock_ending() { main_host().run_function(() => io.remove("q3/ending.json")) }

@@ -148,6 +148,9 @@ fn stop_run(run: Run) -> states.State {
   receipt = run.receipt
   if run.state() is :running {
     stopping.ask_keeper(receipt.keeper, receipt.scope)
+
+    // A keeper that has collected its job only tries to save the ending, which may take long.
+    if receipt.mark is not none and processes.find(receipt.job) is none { stop_leftovers(receipt) }
     patience = receipt.grace + stopping.kill_wait + keeper.drain_wait + ending_wait
     _ = run.wait_while(patience, now => now is :running)
   }
@@ -161,6 +164,12 @@ fn stop_run(run: Run) -> states.State {
 
   // Even a keeper that was asked may have ended the run before it read the request.
   if state is :finished(_) | :abandoned { stop_leftovers(receipt) }
+  if state is :running
+      and receipt.mark is some(mark)
+      and stopping.has_survivors(receipt.job, mark) {
+    fail error.other("some of the job's processes haven't been stopped. Its keeper.log may say why")
+  }
+
   state
 }
 

@@ -1,9 +1,9 @@
 // Cancels runs that have left processes behind, on the simulated machine.
 import tasks
-import server/scenarios { read_file, run_command, wait }
+import server/scenarios { read_file, run_command, start_command, wait }
 import ./machine {
-  SceneProcesses, Stopper, Stray, first_stray_pid, headline, job_process, keeper_process,
-  on_machine, receipt, start_job,
+  SceneProcesses, Stopper, Stray, block_ending, first_stray_pid, headline, job_process,
+  keeper_process, on_machine, receipt, start_job, unblock_ending,
 }
 import ./processes { Processes }
 
@@ -76,5 +76,20 @@ test "a mark isn't looked for in another boot" {
     add_stray(:this_run, :term)
     Processes.boot_count += 1
     expect run_command("cancel q3").exit_code == 0 and Processes.strays.size == 1
+  })
+}
+
+test "leftovers are stopped at once, even while the keeper can't save the ending" {
+  on_machine(() => {
+    start_job("sleep=1")
+    block_ending()
+    add_stray(:this_run, :term)
+    wait(2s)
+    canceler = start_command("cancel q3")
+    wait(1s)
+    expect Processes.strays.is_empty()
+    expect canceler.wait_for_exit(45s) == 3
+    unblock_ending()
+    expect run_command("wait q3").exit_code == 0
   })
 }

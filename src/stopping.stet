@@ -94,6 +94,11 @@ pub fn stop_job(job: ProcessId?, scope: Scope, grace: Duration, mark: Text? = no
   }
 }
 
+// Whether a stop would find anything that's still at work. It signals nobody.
+pub fn has_survivors(job: ProcessId, mark: Text) -> Bool {
+  gather(job, mark).any(member => not member.seen.has_exited)
+}
+
 // The keeper takes SIGTERM as the request to stop its job.
 pub fn ask_keeper(keeper: ProcessId, scope: Scope) {
   claim before Processes.signal(id, _) {
