@@ -19,6 +19,7 @@ const max_listings = 32
 pub port Processes {
   boot_id() -> Text fails io.Error
 
+  // Leaves out this process, so that a cancel which has the run's mark doesn't stop itself halfway.
   pids() within forever -> listed(List<Pid>) | failed(io.Error)
 
   // Returns none only if no process has this pid. Fails with :denied if /proc hides it, as it may
@@ -187,7 +188,8 @@ pub Linux is Processes {
 
   fn pids(self) -> Processes.pids {
     names = io.list_names("/proc") catch e { return :failed(e) }
-    :listed(names.filter_map(name => Pid.of(try name.to_int())))
+    own_pid = Process.pid()
+    :listed(names.filter_map(name => Pid.of(try name.to_int())).filter(pid => pid != own_pid))
   }
 
   fn look(self, pid: Pid) -> Sighting? fails io.Error {

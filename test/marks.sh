@@ -71,6 +71,13 @@ expect_exit 0 later cancel outer
 expect_exit 3 later wait inner --timeout 300ms
 expect_exit 0 later cancel inner
 
+# A leftover cancels its own run. That cancel has the mark too, and still gets as far as SIGKILL.
+leave inside '(trap "" TERM; exec sh sleeper inside.pid) & sh -c '"'$await_file'"' go; "$PROGRAM" cancel inside > inside.out'
+eventually test -s inside.pid
+touch go
+eventually grep -q succeeded inside.out
+expect_gone inside.pid
+
 # These are hard to see. Each holds a lock for as long as it lives, which is under a minute.
 cat > elusive.py <<'PYTHON'
 import ctypes, fcntl, os, sys, threading, time
