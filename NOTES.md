@@ -1,12 +1,5 @@
 # Notes
 
-## Open questions about the spec
-- **What if a read is interrupted?** Printing bytes and moving a bookmark can't be one step. The spec forbids gaps, so the bookmark moves last, and the next read may repeat bytes.
-- **What if the job leaves background processes?** As with `job | tee log`, the run lasts until the job has exited and its output has been closed. So an ending always covers all of the output.
-- **Is "orphaned" a job that has outlived its keeper?** It's taken to be. Once that job has gone too, the run is called "abandoned", since nobody saw how it ended.
-- **Should an orphan live on as if it had a keeper?** Today its next write gets SIGPIPE, which ends most jobs. The alternative is to let the job write straight to `output`, but then a full disk fails its writes, and `> /dev/stdout` empties the file.
-- **How are containers told apart?** By when their process 1 started. Two containers of one boot are taken for the same one if both hide it, or if both started in the same hundredth of a second. An orphan in one then looks abandoned from the other, which is an exception to rule 6. The alternative is to record the pid namespace's number as well, which /proc doesn't hide.
-
 ## Rules that must always hold
 1. My job keeps running, and its output keeps being saved, when my terminal goes away.
 2. A run is never called successful unless its keeper recorded that the job exited with 0, wasn't canceled, and had all of its output saved.
@@ -19,6 +12,9 @@
 9. A recorded ending never changes.
 
 ## Other rules
+- A run lasts until its job has exited and its output is closed, as with `job | tee log`. So an ending always covers all of the output.
+- With no ending and no keeper, a run is "orphaned" while its job's own process is alive, and "abandoned" once that has gone too. It's "unreachable" if the job was started in another container, or /proc hides it.
+- Containers are told apart by when their process 1 started. Two of one boot are taken for the same one if both hide it, or if both started in the same hundredth of a second. That's an exception to rule 6.
 - The job gets the caller's working folder and variables, apart from those that begin with `STET_`. It has no input and no terminal, and none of the caller's other open files, so a shell's `<(…)` doesn't reach it.
 - It also gets `LATER_RUN`, in place of any that it would inherit. That's the run's *mark*: a random value that the receipt records, and that no other run has, even under the same folder name. A keeper has no mark.
 - Its standard output and standard error go to one spool, in the order that they were written.
@@ -42,4 +38,5 @@
 - Once a cancel has sent SIGTERM, it carries on through failed reads of /proc, until 10 seconds after the grace period. If it then gives up on a child, but the job has exited and its output is closed, the run still ends as canceled, with a warning that some of its processes may still be running, and keeper.log says what went wrong. While the run lasts, another cancel searches afresh, and the ending goes by the last one.
 - SIGTERM to the keeper, as at a shutdown, is a cancel, even if the job exits before the keeper can act on it. It ignores SIGHUP and SIGINT. Other fatal signals, such as SIGQUIT, kill it and leave an orphan.
 - A bookmark begins at the first byte, and its name is any file name. A read that fails or is cut off leaves it where it was. Bytes count as read once they've been written to standard output, even if a pipe's reader then drops them.
+- An interrupted read may repeat bytes, since the bookmark moves only after they're printed.
 - Reads of one bookmark take turns, and one that has waited 5 seconds is refused.

@@ -201,12 +201,19 @@ fn follow(known: [Member]) -> List<Member> {
   claim processes.scan.calls.size <= 1
   claim if succeeds {
     every found in result {
-      any member in known {
-        (member.is_relative or not found.is_relative)
+      has_process(known, found.seen.id)
+        or (was_scanned(found.seen)
+          and any member in known { is_kin(found.seen, member) and was_witness(member.seen) })
+    }
+  }
+
+  // Only a relative leads to a relative.
+  claim if succeeds {
+    every found in result {
+      not found.is_relative or any member in known {
+        member.is_relative
           and (member.seen.id == found.seen.id
-            or (was_scanned(found.seen)
-              and is_kin(found.seen, member)
-              and was_witness(member.seen)))
+            or (is_kin(found.seen, member) and was_witness(member.seen)))
       }
     }
   }
