@@ -233,6 +233,7 @@ fn follow(known: [Member]) -> List<Member> {
   for at, member in known {
     invariant every witness in witnesses { known.has(witness) and was_witness(witness.seen) }
     invariant every process in everyone { processes.was_seen(process) }
+    invariant every process in everyone { was_scanned(process) or has_process(known, process.id) }
     invariant every earlier in known[..at] {
       (any process in everyone { process.id == earlier.seen.id })
         or processes.was_seen_gone(earlier.seen.id)
