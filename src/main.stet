@@ -111,7 +111,7 @@ fn cancel(run: Run) -> u8 {
         and (processes.was_seen_gone(run.receipt.job) or run.was_other_boot_seen()))
   }
 
-  // In the run's boot and container, a whole search has to have found its mark on nobody.
+  // In the run's boot and container, a whole search has to have found its mark on nobody alive.
   claim if succeeds and result == 0 and run.receipt.mark is some(mark) {
     processes.was_mark_seen_gone(mark)
       or any processes.current_scope() returned scope { scope != run.receipt.scope }
