@@ -41,8 +41,27 @@ test "whatever fails during a cancel, the run isn't a success, and a second canc
   on_machine(() => {
     start_job("say=one sleep=86400")
     _ = simulate(() => run_command("cancel q3"))
-    expect run_command("cancel q3").exit_code == 0
+    second = run_command("cancel q3")
+    expect job_process().exit_code() is not none
+    if second.stdout.contains("may still be running") {
+      // Only a /proc that stays out of reach makes the keeper give up.
+      expect second.exit_code == 1
+      expect (read_file("q3/keeper.log") else "").contains("/proc was interrupted")
+    } else {
+      expect second.exit_code == 0
+    }
+
     expect run_command("status q3").exit_code is 1 | 5
+  })
+}
+
+test "a keeper that loses /proc once it has sent SIGTERM warns of survivors" {
+  on_machine(() => {
+    start_job("say=one sleep=86400")
+    first = simulate(replay: "outage(Processes.pids, 5, 300s)", () => run_command("cancel q3"))
+    expect first.exit_code == 2
+    second = run_command("cancel q3")
+    expect second.exit_code == 1 and second.stdout.contains("may still be running")
   })
 }
 

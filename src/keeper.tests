@@ -239,20 +239,22 @@ test "whatever passing troubles meet the ending, it's saved as it was, within a 
   on_machine(() => {
     start_job("sleep=1 exit=3")
     for (obstacle, seconds) in troubles {
-      span = Duration.from_seconds(seconds)
-      if obstacle is :folder_in_the_way {
-        block_ending()
-        wait(span)
-        expect run_command("status q3").exit_code == 3
-        unblock_ending()
-      } else {
-        set_disk_fault(if obstacle is :full_disk { :full } else { :error })
-        wait(if obstacle is :full_disk { span * 10 } else { span })
-        expect run_command("status q3").exit_code == 3
-        set_disk_fault(:ok)
-      }
+      // The folder bridges each change, or the keeper might get through between two troubles.
+      block_ending()
+      set_disk_fault(match obstacle {
+        :folder_in_the_way => :ok
+        :failing_disk => :error
+        :full_disk => :full
+      })
+
+      wait(100ms)
+      if obstacle is not :folder_in_the_way { unblock_ending() }
+      wait(Duration.from_seconds(seconds) * if obstacle is :full_disk { 10 } else { 1 })
+      expect run_command("status q3").exit_code == 3
     }
 
+    unblock_ending()
+    set_disk_fault(:ok)
     wait(1.1s)
     report = run_command("status q3").stdout
     expect report.starts_with("finished: failed, the job exited with code 3\n")

@@ -120,7 +120,9 @@ pub fn job_child() -> Sighting {
 pub const first_stray_pid = unix.first_child_pid + 90
 
 pub fn block_ending() {
-  main_host().run_function(() => io.make_folders("q3/ending.json"))
+  main_host().edit_disk(disk => { disk.folders["q3/ending.json"] = true })
 }
 
-pub fn unblock_ending() { main_host().run_function(() => io.remove("q3/ending.json")) }
+pub fn unblock_ending() {
+  main_host().edit_disk(disk => { _ = disk.folders.swap_remove("q3/ending.json") })
+}

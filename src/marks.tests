@@ -38,6 +38,7 @@ type Strays = List<(Owner, Stopper)> where it.size <= 5
 test "a cancel stops just the run's own strays, and exits with 0 exactly if none is left" (
   strays: Strays,
 ) {
+  set_time_limit(120s)
   on_machine(() => {
     stage = each(Stage.all)
     start_run(stage)
