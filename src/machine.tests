@@ -32,7 +32,12 @@ pub SceneProcesses is Processes {
 
   fn pids(self) -> Processes.pids {
     if sim.should_fail("pids") { return :failed(io.error("/proc", :too_many)) }
-    :listed(List.filled_by(100, n => unix.first_child_pid + n).filter_map(pid => Pid.of(pid)))
+    possible = List.filled_by(100, n => unix.first_child_pid + n).filter_map(pid => Pid.of(pid))
+    :listed(
+      possible.filter(
+        pid => Process.is_alive(pid) or @strays.has(pid) or @unkillable?.id.pid == pid
+      )
+    )
   }
 
   fn marking(self, pid: Pid, mark: Str) -> Processes.marking {
