@@ -44,9 +44,10 @@ test "whatever fails during a cancel, the run isn't a success, and a second canc
     second = run_command("cancel q3")
     expect job_process().exit_code() is not none
     if second.stdout.contains("may still be running") {
-      // Only a /proc that stays out of reach makes the keeper give up.
+      // The job has gone, but the keeper's last try at stopping it couldn't read /proc.
       expect second.exit_code == 1
-      expect (read_file("q3/keeper.log") else "").contains("/proc was interrupted")
+      log = read_file("q3/keeper.log") else ""
+      expect log.contains("the job wasn't stopped") and log.contains("/proc")
     } else {
       expect second.exit_code == 0
     }
@@ -62,6 +63,15 @@ test "a keeper that loses /proc once it has sent SIGTERM warns of survivors" {
     expect first.exit_code == 2
     second = run_command("cancel q3")
     expect second.exit_code == 1 and second.stdout.contains("may still be running")
+  })
+}
+
+test "so does one whose only try fails just as the job exits by itself" {
+  on_machine(() => {
+    start_job("say=one sleep=86400")
+    faults = "error(Stdout.write_unbuffered, 1, failed(other)), error(boot_id, 5)"
+    report = simulate(replay: faults, () => run_command("cancel q3"))
+    expect report.exit_code == 1 and report.stdout.contains("may still be running")
   })
 }
 
