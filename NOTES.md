@@ -3,13 +3,15 @@
 ## Rules that must always hold
 1. My job keeps running, and its output keeps being saved, when my terminal goes away.
 2. A run is never called successful unless its keeper recorded that the job exited with 0, wasn't canceled, and had all of its output saved.
-3. Successive reads from a bookmark give me the spooled bytes in order, without gaps, whatever is killed in between.
+3. Successive reads and follows from a bookmark give me the spooled bytes in order, without gaps, whatever is killed in between.
 4. A process that only has my job's old number, or its keeper's, is never taken for either, and is never signaled.
 5. No job runs without a receipt, and a new run never overwrites an earlier one.
 6. A failure to read /proc never has my live job called abandoned or lost, or lets `cancel` exit with 0 while it runs.
 7. When `cancel` exits with 0 in my run's boot and container, no process that visibly carries its mark is still running.
 8. A cancel never signals a stranger, even one who takes a marked process's number in the middle of the search.
 9. A recorded ending never changes.
+10. `follow` exits with 0 only if my run succeeded, and it has printed every byte from its starting point to the end, once and in order.
+11. No follower, even a stalled one, stops or holds back my job.
 
 ## Other rules
 - A run lasts until its job has exited and its output is closed, as with `job | tee log`. So an ending always covers all of the output.
@@ -38,5 +40,10 @@
 - Once a cancel has sent SIGTERM, it carries on through failed reads of /proc, until 10 seconds after the grace period. If it then gives up on a child, but the job has exited and its output is closed, the run still ends as canceled, with a warning that some of its processes may still be running, and keeper.log says what went wrong. While the run lasts, another cancel searches afresh, and the ending goes by the last one.
 - SIGTERM to the keeper, as at a shutdown, is a cancel, even if the job exits before the keeper can act on it. It ignores SIGHUP and SIGINT. Other fatal signals, such as SIGQUIT, kill it and leave an orphan.
 - A bookmark begins at the first byte, and its name is any file name. A read that fails or is cut off leaves it where it was. Bytes count as read once they've been written to standard output, even if a pipe's reader then drops them.
-- An interrupted read may repeat bytes, since the bookmark moves only after they're printed.
-- Reads of one bookmark take turns, and one that has waited 5 seconds is refused.
+- An interrupted read or follow may repeat bytes, since the bookmark moves only after they're printed.
+- Reads and follows of one bookmark take turns, and one that has waited 5 seconds is refused. A follower keeps its turn until it exits. The wait for a turn counts toward `--timeout`, but isn't cut short by it.
+- A follower prints each new byte within a second. Unless a write is blocked, its bookmark is at most two seconds behind. One that fails or is killed leaves the bookmark where it had got to.
+- A follower's end is fixed when `wait` would return, even if a write is blocked just then. It prints up to there, however long its reader takes, and reports the state of that moment. If that report can't be written, the exit code stays the same.
+- A follower exits with 2 if the spool is cut short of what it has printed, or if the run's folder is removed before it has seen the run end. After that, it prints the rest. It follows a renamed folder, and carries on without a bookmark that has been removed.
+- A closed pipe ends a read or a follower with 141 at its next write, and any other failed write ends it with 2.
+- For `--last N`, a line ends with a newline byte, and an unfinished last line counts as one. N is written in digits alone, so `+5` is refused, and it may be of any size.
