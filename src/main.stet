@@ -3,6 +3,7 @@ import cli
 import error
 import io
 import ./keeper
+import ./lines { LineCount }
 import ./processes
 import ./reading
 import ./records { Ending, Receipt }
@@ -32,10 +33,11 @@ data WaitOptions {
 
 data ReadOptions {
   bookmark: reading.BookmarkName?,  // start where the last read with this name stopped
-}
+  last: LineCount?,                 // start at the last N lines
+} where bookmark is none or last is none, "--last can't be used with a bookmark"
 
 Action is cli.Cli
-ReadOptions is cli.Cli { bookmark as "-b --bookmark NAME" }
+ReadOptions is cli.Cli { bookmark as "-b --bookmark NAME", last as "-n --last N" }
 
 // There's no way round the claims on who may be signaled.
 claim never uses processes.Processes.signal except [stopping.stop_job, stopping.ask_keeper]
@@ -71,18 +73,22 @@ fn wait_for(run: Run, timeout: Duration) -> u8 {
   state.exit_code()
 }
 
-fn print_output(run: Run, bookmark: reading.BookmarkName?) -> u8 {
+fn print_output(run: Run, options: ReadOptions) -> u8 {
   claim if succeeds and result == 0 {
     was_no_output_recorded()
-      or if bookmark is some(asked) {
+      or if options.bookmark is some(asked) {
         reading.print_onward(name: asked) returned _
+      } else if options.last is some(asked) {
+        reading.print_last(count: asked.count) returned _
       } else {
         reading.print_all returned _
       }
   }
 
-  (if bookmark is some(name) {
+  (if options.bookmark is some(name) {
     reading.print_onward(run, name)
+  } else if options.last is some(wanted) {
+    reading.print_last(run, wanted.count)
   } else {
     reading.print_all(run)
   }) catch io.Error(e) {
@@ -206,7 +212,7 @@ fn perform(action: Action) -> u8 {
 
   // A read and a cancel are carried out as they were asked for, and their codes are passed on.
   claim if succeeds and action is :read(_, options) {
-    any print_output(_, bookmark) returned code { bookmark == options.bookmark and code == result }
+    any print_output(_, asked) returned code { asked == options and code == result }
   }
 
   claim if succeeds and action is :cancel(_) { last cancel returned code and code == result }
@@ -216,7 +222,7 @@ fn perform(action: Action) -> u8 {
       keeper.launch(run.path(), command_words(command), options.grace)
     :status(run) => return show_status(Run.open(run.path()))
     :wait(run, options) => return wait_for(Run.open(run.path()), options.timeout else forever)
-    :read(run, options) => return print_output(Run.open(run.path()), options.bookmark)
+    :read(run, options) => return print_output(Run.open(run.path()), options)
     :cancel(run) => return cancel(Run.open(run.path()))
     :keep(run, command, options) => keeper.keep(run.path(), command_words(command), options.grace)
     :gate(_, command) => return keeper.gate(command_words(command))

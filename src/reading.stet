@@ -2,6 +2,7 @@
 // offset of the first byte that hasn't been printed under that name.
 import error
 import io
+import ./lines
 import ./offsets
 import ./runs { Run }
 
@@ -46,6 +47,12 @@ pub fn print_all(run: Run) {
 
   spool = run.folder.open(runs.spool_file)
   print_range(spool, 0, readable_end(run, spool))
+}
+
+pub fn print_last(run: Run, count: Size) {
+  spool = run.folder.open(runs.spool_file)
+  end = readable_end(run, spool)
+  print_range(spool, lines.start_of_last(spool, end, count), end)
 }
 
 spec fn is_bookmark(run: Run, name: BookmarkName, folder: io.Folder, file: Str) -> Bool {

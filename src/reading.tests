@@ -74,7 +74,7 @@ test "zeros that a power failure has left in the spool aren't passed off as outp
     power_loss()
     Processes.boot_count += 1
     write_file("q3/output", concat(["one\n", [0, 0, 0, 0]]))
-    reading = run_command(each("read q3", "read q3 --bookmark ann"))
+    reading = run_command(each("read q3", "read q3 --bookmark ann", "read q3 --last 1"))
     expect reading.stdout == "one\n" and reading.stderr.contains("left out")
   })
 }
@@ -128,7 +128,7 @@ test "a bookmark that's damaged or past the end is an error" {
 test "a spool that has been cut isn't passed off as the whole output" {
   with_finished_run(() => {
     write_file("q3/output", "one\n")
-    reading = run_command(each("read q3", "read q3 --bookmark ann"))
+    reading = run_command(each("read q3", "read q3 --bookmark ann", "read q3 --last 1"))
     expect reading.exit_code == 2 and reading.stderr.contains("is damaged")
   })
 }
@@ -137,5 +137,28 @@ test "a bookmark's name can't be a path" {
   with_finished_run(() => {
     reading = run_command("read q3 --bookmark {each("''", ".", "..", "../x", "a/b")}")
     expect reading.exit_code == 2 and reading.stderr.contains("has to be a name")
+  })
+}
+
+test "a read can start at the last lines" {
+  with_finished_run(() => {
+    expect run_command("read q3 --last 0") == CommandResult {}
+    expect run_command("read q3 -n 1") == CommandResult { stdout: "two\n" }
+    expect run_command("read q3 -n 99999999999999999999") == CommandResult { stdout: "one\ntwo\n" }
+  })
+}
+
+test "--last takes a whole number, and no bookmark" {
+  with_finished_run(() => {
+    for count in ["-1", "+1", "1.5", "1e3", "1_0", "ten", "''"] {
+      expect run_command("read q3 --last {count}") == CommandResult {
+        exit_code: 2,
+        stderr: "later: --last has to be a whole number from 0 up (see --help)\n",
+      }
+    }
+
+    both = run_command("read q3 -n 1 -b ann")
+    expect both.exit_code == 2 and both.stdout == "" and both.stderr.contains("bookmark")
+    expect not main_host().edit_disk(disk => disk.is_folder("q3/bookmarks"))
   })
 }
