@@ -195,7 +195,15 @@ test "a SIGTERM that the keeper hasn't read when the job exits still counts as a
 }
 
 fn collect_every_way(bookmark: Str) -> List<CommandResult> {
-  commands: List<Text> = ["status q3", "wait q3", "read q3", "read q3 -b {bookmark}", "cancel q3"]
+  commands: List<Text> = [
+    "status q3",
+    "wait q3",
+    "read q3",
+    "read q3 -b {bookmark}",
+    "read q3 -n 1",
+    "follow q3",
+    "cancel q3",
+  ]
   commands.map(command => run_command(command))
 }
 

@@ -2,6 +2,7 @@
 import cli
 import error
 import io
+import ./following
 import ./keeper
 import ./lines { LineCount }
 import ./processes
@@ -16,9 +17,11 @@ import ./stopping
 type Action =
   // make the folder RUN, and start COMMAND, detached
   | start(run: cli.File, command: cli.Rest, StartOptions)
-  | status(run: cli.File)  // say what state the run is in
+  | status(run: cli.File)             // say what state the run is in
   | wait(run: cli.File, WaitOptions)  // wait for the run to end, and say how it did
   | read(run: cli.File, ReadOptions)  // print the output that has been spooled so far
+  // print the output as it comes, and say how the run ended
+  | follow(run: cli.File, ReadOptions, WaitOptions)
   | cancel(run: cli.File)  // stop the job, and wait until it has gone
   | keep(run: cli.File, command: cli.Rest, StartOptions)  // (internal) be a run's keeper
   | gate(run: cli.File, command: cli.Rest)  // (internal) become a run's job
@@ -32,7 +35,7 @@ data WaitOptions {
 }
 
 data ReadOptions {
-  bookmark: reading.BookmarkName?,  // start where the last read with this name stopped
+  bookmark: reading.BookmarkName?,  // start where the last read or follow with this name stopped
   last: LineCount?,                 // start at the last N lines
 } where bookmark is none or last is none, "--last can't be used with a bookmark"
 
@@ -93,16 +96,32 @@ fn print_output(run: Run, options: ReadOptions) -> u8 {
     reading.print_all(run)
   }) catch io.Error(e) {
     if e.reason is :closed { return closed_pipe_code }
-
-    // A cleanup of empty files takes the spool of a job that printed nothing.
-    if e.reason is :missing and run.state() is :finished(ending) and ending.output_bytes == 0 {
-      return 0
-    }
-
-    fail e
+    _ = excuse_missing_spool(run, e)
   }
 
   0
+}
+
+fn follow(run: Run, options: ReadOptions, timeout: Duration) -> u8 {
+  state = following.follow(run, options.last?.count, timeout) catch io.Error(e) {
+    if e.reason is :closed { return closed_pipe_code }
+    excuse_missing_spool(run, e) catch io.Error { reason: :missing, .. } {
+      fail error.other("the run's folder, or a file in it, has been removed: {e}")
+    }
+  }
+
+  io.print_error(reports.headline(state))
+  state.exit_code()
+}
+
+// A cleanup of empty files takes the spool of a job that printed nothing. This returns the state of
+// such a run, and passes on any other failure.
+fn excuse_missing_spool(run: Run, failure: io.Error) -> states.State {
+  if failure.reason is :missing and run.state() is :finished(ending) and ending.output_bytes == 0 {
+    return :finished(ending)
+  }
+
+  fail failure
 }
 
 spec fn was_no_output_recorded() -> Bool {
@@ -205,7 +224,7 @@ fn perform(action: Action) -> u8 {
         == (last Run.ending returned some(ending) and states.is_success(ending))
   }
 
-  claim never uses Stdout except [Console.print, print_output, keeper.keep]
+  claim never uses Stdout except [Console.print, print_output, following.follow, keeper.keep]
   claim if succeeds and action is :status(_) | :wait(_, _) {
     Console.print called and last Run.state returned state and result == state.exit_code()
   }
@@ -223,6 +242,8 @@ fn perform(action: Action) -> u8 {
     :status(run) => return show_status(Run.open(run.path()))
     :wait(run, options) => return wait_for(Run.open(run.path()), options.timeout else forever)
     :read(run, options) => return print_output(Run.open(run.path()), options)
+    :follow(run, options, limit) =>
+      return follow(Run.open(run.path()), options, limit.timeout else forever)
     :cancel(run) => return cancel(Run.open(run.path()))
     :keep(run, command, options) => keeper.keep(run.path(), command_words(command), options.grace)
     :gate(_, command) => return keeper.gate(command_words(command))

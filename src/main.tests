@@ -128,6 +128,7 @@ test "an orphan that /proc hides is unreachable, and its output and ending can s
     Process.live_pids = [77]
     expect_status(7, "unreachable:")
     expect run_command("cancel q3").exit_code == 7
+    expect run_command("follow q3") is CommandResult { exit_code: 7, stdout: "hello\n", .. }
     expect run_command("read q3") == CommandResult { stdout: "hello\n" }
     write_ending(`{"code":0}`)
     expect_status(0, "finished: succeeded")
@@ -152,6 +153,6 @@ test "a missing spool is an error, unless an ending says that it was empty" {
   with_old_run(() => {
     if each(false, true) { write_ending(`{"code":0}`) }
     remove_file("q3/output")
-    expect run_command(each("read q3", "read q3 -b me")).exit_code == 2
+    expect run_command(each("read q3", "read q3 -b me", "follow q3")).exit_code == 2
   })
 }

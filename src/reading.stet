@@ -5,6 +5,7 @@ import io
 import ./lines
 import ./offsets
 import ./runs { Run }
+import ./states { State }
 
 pub type BookmarkName = Text where is_file_name(it), "has to be a name with no slash"
 
@@ -37,6 +38,7 @@ spec fn has_printed(contents: [u8], start: Size, end: Size) -> Bool {
 pub fn print_all(run: Run) {
   // It prints all that can be read of the run's spool, and moves no bookmark.
   claim before io.File.read_exact(file, _, _) { run.has_opened(runs.spool_file, file) }
+  claim before readable_end(_, _, state) { last Run.state returned seen and seen == state }
   claim every contents: List<u8> {
     if succeeds and spool_holds(contents) {
       last readable_end returned end and has_printed(contents, 0, end)
@@ -46,12 +48,12 @@ pub fn print_all(run: Run) {
   claim never uses files except [files.read, io.File.lock, io.Folder.sync]
 
   spool = run.folder.open(runs.spool_file)
-  print_range(spool, 0, readable_end(run, spool))
+  print_range(spool, 0, readable_end(run, spool, run.state()))
 }
 
 pub fn print_last(run: Run, count: Size) {
   spool = run.folder.open(runs.spool_file)
-  end = readable_end(run, spool)
+  end = readable_end(run, spool, run.state())
   print_range(spool, lines.start_of_last(spool, end, count), end)
 }
 
@@ -64,6 +66,7 @@ spec fn is_bookmark(run: Run, name: BookmarkName, folder: io.Folder, file: Str) 
 pub fn print_onward(run: Run, name: BookmarkName) {
   // It prints all that's waiting in the run's spool, and moves the bookmark past just that.
   claim before io.File.read_exact(file, _, _) { run.has_opened(runs.spool_file, file) }
+  claim before readable_end(_, _, state) { last Run.state returned seen and seen == state }
   claim every contents: List<u8> {
     if succeeds and spool_holds(contents) {
       last load_bookmark returned from
@@ -93,7 +96,7 @@ pub fn print_onward(run: Run, name: BookmarkName) {
 
   // Bytes that a power failure could still take away are never marked as read.
   claim before advance(_, _, _, end) { last readable_end returned size and size == end }
-  claim before readable_end(_, _) { not sync_spool called }
+  claim before readable_end(_, _, _) { not sync_spool called }
   claim before advance(_, _, _, _) {
     sync_spool returned _ and io.Folder.sync(path: runs.spool_file) returned _
   }
@@ -109,7 +112,7 @@ pub fn print_onward(run: Run, name: BookmarkName) {
 
   start = load_bookmark(bookmark)
   spool = run.folder.open(runs.spool_file)
-  end = readable_end(run, spool)
+  end = readable_end(run, spool, run.state())
   if start > spool.size() {
     fail error.other("{spool.name} has been cut short of the bookmark {name}")
   }
@@ -121,9 +124,9 @@ pub fn print_onward(run: Run, name: BookmarkName) {
 }
 
 // Fails if the spool has been cut, so that a part isn't taken for the whole.
-fn readable_end(run: Run, spool: io.File) -> Size {
+pub fn readable_end(run: Run, spool: io.File, state: State) -> Size {
   claim if succeeds {
-    last Run.state returned seen and match seen {
+    match state {
       :finished(ending) => result == ending.output_bytes
       :lost => any offsets.load(folder, file) returned synced {
         identical(folder, run.folder) and file == runs.synced_file and result == synced
@@ -134,7 +137,6 @@ fn readable_end(run: Run, spool: io.File) -> Size {
     }
   }
 
-  state = run.state()
   end = run.spooled_bytes(state)
   size = spool.size()
   if size < end {
@@ -168,7 +170,7 @@ fn advance(bookmark: io.Folder, spool: io.File, start: Size, end: Size) {
   offsets.save(bookmark, offset_file, end)
 }
 
-fn print_range(spool: io.File, start: Size, end: Size) {
+pub fn print_range(spool: io.File, start: Size, end: Size) {
   require start <= end
   claim never uses files except [files.read]
   claim every contents: List<u8> {

@@ -74,7 +74,8 @@ test "zeros that a power failure has left in the spool aren't passed off as outp
     power_loss()
     Processes.boot_count += 1
     write_file("q3/output", concat(["one\n", [0, 0, 0, 0]]))
-    reading = run_command(each("read q3", "read q3 --bookmark ann", "read q3 --last 1"))
+    reading =
+      run_command(each("read q3", "read q3 --bookmark ann", "read q3 --last 1", "follow q3"))
     expect reading.stdout == "one\n" and reading.stderr.contains("left out")
   })
 }
@@ -128,7 +129,8 @@ test "a bookmark that's damaged or past the end is an error" {
 test "a spool that has been cut isn't passed off as the whole output" {
   with_finished_run(() => {
     write_file("q3/output", "one\n")
-    reading = run_command(each("read q3", "read q3 --bookmark ann", "read q3 --last 1"))
+    reading =
+      run_command(each("read q3", "read q3 --bookmark ann", "read q3 --last 1", "follow q3"))
     expect reading.exit_code == 2 and reading.stderr.contains("is damaged")
   })
 }

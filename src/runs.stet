@@ -15,7 +15,7 @@ pub const spool_file = "output"
 pub const synced_file = "output.synced"
 pub const lock_file = "keeper.lock"
 
-const poll_interval = 200ms
+pub const poll_interval = 200ms
 
 pub type Run { pub readonly folder: io.Folder, pub readonly receipt: Receipt }
 
