@@ -1,5 +1,6 @@
 import server/scenarios {
-  CommandResult, HostProcess, main_host, run_command, start_command, wait, write_file,
+  CommandResult, HostProcess, main_host, power_loss, read_file, run_command, start_command, wait,
+  write_file,
 }
 import ./machine { SceneProcesses, job_process, keeper_process, on_machine, start_job }
 import ./processes { Processes }
@@ -82,7 +83,7 @@ test "a signal or a closed pipe ends the follower alone" {
 
 test "a spool that's cut short of what was printed ends the follower" {
   on_machine(() => {
-    follower = start_following()
+    follower = start_following(each("", "-b ann"))
     write_file("q3/output", "one")
     expect follower.wait_for_exit(1s) == 2 and follower.stderr().contains("cut short")
   })
@@ -90,7 +91,7 @@ test "a spool that's cut short of what was printed ends the follower" {
 
 test "a follower doesn't carry on into a new run of the same name" {
   on_machine(() => {
-    follower = start_following()
+    follower = start_following(each("", "-b ann"))
     main_host().run_function(() => io.remove_tree("q3") catch e { panic("{e}") })
     start_job("say=another")
     expect follower.wait_for_exit(1s) == 2 and follower.stdout() == "one\n"
@@ -112,5 +113,51 @@ test "whatever fails, a follower prints nothing out of place, and all of it if i
       expect followed.stdout.bytes == concat(["one\n", [0, 0, 0, 0]])
       expect followed.exit_code == 1 and followed.stderr.contains("output may be missing")
     }
+  })
+}
+
+test "a follower keeps its bookmark's turn until it exits" {
+  on_machine(() => {
+    follower = start_following("-b ann")
+    other = start_command(each("read q3 -b ann", "follow q3 -b ann --timeout 0s"))
+    expect other.wait_for_exit(4.5s) is none and other.wait_for_exit(1s) == 2
+    expect other.stdout() == "" and other.stderr().contains("using the bookmark")
+    expect run_command("read q3 -b bo") == CommandResult { stdout: "one\n" }
+
+    follower.signal(:kill)
+    expect run_command("follow q3 -b ann").stdout == "two\n"
+    expect run_command("read q3 -b ann") == CommandResult {}
+  })
+}
+
+test "a follower of a silent job changes nothing on the disk" {
+  on_machine(() => {
+    _ = start_following(each("", "-b ann"))
+    wait(2s)
+    changes = main_host().edit_disk(disk => disk.changes_tried)
+    wait(30s)
+    expect main_host().edit_disk(disk => disk.changes_tried) == changes
+  })
+}
+
+test "what a follower's bookmark has passed survives a power failure" {
+  on_machine(() => {
+    start_job("say=one sleep=60")
+    _ = start_command("follow q3 -b ann")
+    wait(800ms)  // The keeper syncs after a second.
+    power_loss()
+    expect read_file("q3/bookmarks/ann/offset") == "4\n" and read_file("q3/output") == "one\n"
+  })
+}
+
+test "whichever call fails as a live job is followed, the next read leaves no gap" {
+  on_machine(() => {
+    start_job("say=one sleep=3 say=two sleep=86400")
+    expect run_command("follow q3 -b ann --timeout 1s").stdout == "one\n"
+    wait(5s)
+    first = simulate(only: [:error], () => run_command("follow q3 -b ann --timeout 700ms"))
+    second = run_command("read q3 -b ann").stdout
+    expect second == "two\n" or (second == "" and first.stdout == "two\n")
+    if first.exit_code == 3 { expect second == "" }
   })
 }

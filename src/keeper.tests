@@ -202,6 +202,7 @@ fn collect_every_way(bookmark: Str) -> List<CommandResult> {
     "read q3 -b {bookmark}",
     "read q3 -n 1",
     "follow q3",
+    "follow q3 -b {bookmark}-following",
     "cancel q3",
   ]
   commands.map(command => run_command(command))

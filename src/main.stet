@@ -103,7 +103,7 @@ fn print_output(run: Run, options: ReadOptions) -> u8 {
 }
 
 fn follow(run: Run, options: ReadOptions, timeout: Duration) -> u8 {
-  state = following.follow(run, options.last?.count, timeout) catch io.Error(e) {
+  state = following.follow(run, options.bookmark, options.last?.count, timeout) catch io.Error(e) {
     if e.reason is :closed { return closed_pipe_code }
     excuse_missing_spool(run, e) catch io.Error { reason: :missing, .. } {
       fail error.other("the run's folder, or a file in it, has been removed: {e}")

@@ -9,7 +9,10 @@ import ./states { State }
 
 pub type BookmarkName = Text where is_file_name(it), "has to be a name with no slash"
 
-const offset_file = "offset"
+// Nobody else can use the bookmark until this is dropped.
+pub type Turn { pub readonly bookmark: io.Folder, _lock: io.Lock }
+
+pub const offset_file = "offset"
 const chunk_bytes = 256 << 10
 
 // Long enough for an ordinary read to finish, but not for one that's stuck on a dead terminal.
@@ -104,13 +107,8 @@ pub fn print_onward(run: Run, name: BookmarkName) {
   // The read begins exactly where the bookmark was.
   claim before advance(_, _, start, _) { last load_bookmark returned offset and offset == start }
 
-  run.folder.make_folders("bookmarks/{name}")
-  bookmark = run.folder.subfolder("bookmarks/{name}")
-  _turn = bookmark.lock(turn_wait) catch io.Error { reason: :busy, .. } {
-    fail error.other("another read is using the bookmark {name}")
-  }
-
-  start = load_bookmark(bookmark)
+  turn = take_turn(run, name)
+  start = load_bookmark(turn.bookmark)
   spool = run.folder.open(runs.spool_file)
   end = readable_end(run, spool, run.state())
   if start > spool.size() {
@@ -120,7 +118,17 @@ pub fn print_onward(run: Run, name: BookmarkName) {
   // A bookmark is past `end` if it was moved before a power failure, which has lowered that.
   if start >= end { return }
   sync_spool(run)
-  advance(bookmark, spool, start, end)
+  advance(turn.bookmark, spool, start, end)
+}
+
+pub fn take_turn(run: Run, name: BookmarkName) -> Turn {
+  run.folder.make_folders("bookmarks/{name}")
+  bookmark = run.folder.subfolder("bookmarks/{name}")
+  lock = bookmark.lock(turn_wait) catch io.Error { reason: :busy, .. } {
+    fail error.other("another read is using the bookmark {name}")
+  }
+
+  Turn { bookmark, _lock: lock }
 }
 
 // Fails if the spool has been cut, so that a part isn't taken for the whole.
@@ -152,7 +160,7 @@ pub fn readable_end(run: Run, spool: io.File, state: State) -> Size {
   end
 }
 
-fn sync_spool(run: Run) { run.folder.sync(runs.spool_file) }
+pub fn sync_spool(run: Run) { run.folder.sync(runs.spool_file) }
 
 fn advance(bookmark: io.Folder, spool: io.File, start: Size, end: Size) {
   require start <= end
@@ -189,4 +197,4 @@ pub fn print_range(spool: io.File, start: Size, end: Size) {
   }
 }
 
-fn load_bookmark(bookmark: io.Folder) -> Size { offsets.load(bookmark, offset_file) }
+pub fn load_bookmark(bookmark: io.Folder) -> Size { offsets.load(bookmark, offset_file) }

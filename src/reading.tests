@@ -22,7 +22,7 @@ fn with_finished_run(scene: fn()) {
   })
 }
 
-type Step = pass_a_minute | read_as_ann | read_as_bo | read_everything | reboot
+type Step = pass_a_minute | read_as_ann | follow_as_ann | read_as_bo | read_everything | reboot
 type Steps = List<Step> where it.size <= 12
 
 test "each bookmark gives every line once, in order" (steps: Steps) {
@@ -40,6 +40,10 @@ test "each bookmark gives every line once, in order" (steps: Steps) {
         }
         :read_as_ann => {
           seen_by_ann += read_from("ann")
+          expect seen_by_ann == printed
+        }
+        :follow_as_ann => {
+          seen_by_ann += run_command("follow q3 -b ann --timeout 1s").stdout
           expect seen_by_ann == printed
         }
         :read_as_bo => {
@@ -82,7 +86,8 @@ test "zeros that a power failure has left in the spool aren't passed off as outp
 
 test "whatever interrupts a read, the next one leaves no gap" {
   with_finished_run(() => {
-    first = simulate(() => run_command("read q3 --bookmark ann"))
+    command = each("read", "follow")
+    first = simulate(() => run_command("{command} q3 --bookmark ann"))
     second = read_from("ann")
     expect second == "one\ntwo\n" or (second == "" and first.stdout == "one\ntwo\n")
     if first.exit_code == 0 { expect second == "" }
@@ -110,7 +115,7 @@ test "readers that share a bookmark take turns" {
 
 test "a reader that goes away doesn't move the bookmark" {
   with_finished_run(() => {
-    reader = start_command("read q3 --bookmark ann")
+    reader = start_command("{each("read", "follow")} q3 --bookmark ann")
     reader.close_output()
     expect reader.wait_for_exit(1m) == 141
     expect read_from("ann") == "one\ntwo\n"
@@ -121,7 +126,7 @@ test "a bookmark that's damaged or past the end is an error" {
   with_finished_run(() => {
     _ = read_from("ann")
     write_file("q3/bookmarks/ann/offset", each("", "4", "-1\n", "four\n", "9\n"))
-    reading = run_command("read q3 --bookmark ann")
+    reading = run_command("{each("read", "follow")} q3 --bookmark ann")
     expect reading.exit_code == 2 and reading.stdout == ""
   })
 }
@@ -152,14 +157,15 @@ test "a read can start at the last lines" {
 
 test "--last takes a whole number, and no bookmark" {
   with_finished_run(() => {
+    command = each("read", "follow")
     for count in ["-1", "+1", "1.5", "1e3", "1_0", "ten", "''"] {
-      expect run_command("read q3 --last {count}") == CommandResult {
+      expect run_command("{command} q3 --last {count}") == CommandResult {
         exit_code: 2,
         stderr: "later: --last has to be a whole number from 0 up (see --help)\n",
       }
     }
 
-    both = run_command("read q3 -n 1 -b ann")
+    both = run_command("{command} q3 -n 1 -b ann")
     expect both.exit_code == 2 and both.stdout == "" and both.stderr.contains("bookmark")
     expect not main_host().edit_disk(disk => disk.is_folder("q3/bookmarks"))
   })
