@@ -22,7 +22,7 @@ fn is_file_name(name: Str) -> Bool { not name.contains("/") and name is not "" |
 
 // Each piece that has been read agrees with `contents`. Unlike `io.holds`, this is still true if
 // the spool grows meanwhile, as a running job's does.
-spec fn spool_holds(contents: [u8]) -> Bool {
+pub spec fn spool_holds(contents: [u8]) -> Bool {
   every io.File.read_exact(_, at, size) returned piece {
     if piece is some(bytes) {
       0 <= at <= at + size <= contents.size and bytes == contents[at..at + size]
@@ -55,6 +55,20 @@ pub fn print_all(run: Run) {
 }
 
 pub fn print_last(run: Run, count: Size) {
+  // It prints the last lines of what `print_all` would, and moves no bookmark.
+  claim before io.File.read_exact(file, _, _) { run.has_opened(runs.spool_file, file) }
+  claim before readable_end(_, _, state) { last Run.state returned seen and seen == state }
+  claim every contents: List<u8> {
+    if succeeds and spool_holds(contents) {
+      last readable_end returned end
+        and last lines.start_of_last returned start
+        and has_printed(contents, start, end)
+        and if end <= contents.size { lines.are_last_lines(contents, start, end, count) }
+    }
+  }
+
+  claim never uses files except [files.read, io.File.lock, io.Folder.sync]
+
   spool = run.folder.open(runs.spool_file)
   end = readable_end(run, spool, run.state())
   print_range(spool, lines.start_of_last(spool, end, count), end)
