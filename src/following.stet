@@ -1,11 +1,12 @@
-// Prints a run's output as it's spooled. A follower shares nothing with the keeper but the spool,
-// which it only reads, so it can't hold the job back.
+// Prints a run's output as it's spooled. The keeper never waits for a follower, which only reads
+// its files, so even a stalled one can't hold the job back.
 import error
 import io
 import tasks
 import ./lines
 import ./offsets
-import ./reading { BookmarkName, Turn }
+import ./processes { Processes }
+import ./reading { BookmarkName, Turn, has_printed, spool_holds }
 import ./runs { Run }
 import ./states { State }
 
@@ -24,23 +25,98 @@ type Follower {
   next_save: MonotonicTime,
 }
 
+spec fn has_printed_spool(start: Size, end: Size) -> Bool {
+  every contents: List<u8> {
+    if spool_holds(contents) { has_printed(contents, start, end) }
+  }
+}
+
+spec fn is_held(turn: Turn?, folder: io.Folder, file: Str) -> Bool {
+  turn is some(held) and identical(held.bookmark, folder) and file == reading.offset_file
+}
+
+// Whether `start` is where the user asked to begin.
+spec fn is_start(bookmark: BookmarkName?, last_lines: Size?, start: Size) -> Bool {
+  if bookmark is not none {
+    last reading.load_bookmark returned offset and offset == start
+  } else if last_lines is some(asked) {
+    last lines.start_of_last(_, _, count) returned offset and count == asked and offset == start
+  } else {
+    start == 0
+  }
+}
+
 // Returns the state that `wait` would, once it has printed all that was spooled by then.
 pub fn follow(run: Run, bookmark: BookmarkName?, last_lines: Size?, timeout: Duration) -> State {
   require bookmark is none or last_lines is none
 
+  // It prints each byte of the run's spool from its start, at least to the end of the final state.
+  claim before io.File.read_exact(file, _, _) { run.has_opened(runs.spool_file, file) }
+  claim every contents: List<u8> {
+    if succeeds and spool_holds(contents) {
+      last find_start returned start
+        and last reading.readable_end(_, _, state) returned end
+        and state == result
+        and is_start(bookmark, last_lines, start)
+        and any Follower.finish(follower, _) returned _ {
+          follower.at >= end and has_printed(contents, start, follower.at)
+        }
+    }
+  }
+
+  claim if succeeds and result is :finished(ending) {
+    Run.ending returned some(ending)
+      and last reading.readable_end returned end
+      and end == ending.output_bytes
+  }
+
+  // It uses the same file as a read does, and only moves that past what it has printed.
+  claim if succeeds and bookmark is some(name) {
+    any offsets.load(folder, file) returned offset {
+      reading.is_bookmark(run, name, folder, file) and last reading.load_bookmark returned offset
+    }
+  }
+
+  claim before offsets.save(folder, file, _) {
+    bookmark is some(name) and reading.is_bookmark(run, name, folder, file)
+  }
+
+  claim before offsets.save(_, _, offset) {
+    every contents: List<u8> {
+      if spool_holds(contents) {
+        last reading.load_bookmark returned start and has_printed(contents, start, offset)
+      }
+    }
+  }
+
+  // The last lines are those of what a read would print.
+  claim before lines.start_of_last(_, end, _) {
+    last reading.readable_end(_, _, state) returned size
+      and size == end
+      and last Run.state returned seen
+      and seen == state
+  }
+
+  // It can't signal the job, or change any file but its bookmark.
+  claim never uses Processes.signal
+  claim never uses files except [
+    files.read,
+    io.File.lock,
+    io.Folder.lock,
+    io.Folder.sync,
+    io.Folder.make_folders,
+    offsets.save,
+  ]
+
   deadline = Clock.monotonic() + timeout
   turn = if bookmark is some(name) { some(reading.take_turn(run, name)) } else { none }
   spool = run.folder.open(runs.spool_file)
+
+  // The first look is also the last if the time was up before it.
   has_time = Clock.monotonic() < deadline
   var state = run.state()
   var end = reading.readable_end(run, spool, state)
-  start = if turn is some(held) {
-    reading.load_bookmark(held.bookmark)
-  } else if last_lines is some(count) {
-    lines.start_of_last(spool, end, count)
-  } else {
-    0
-  }
+  start = find_start(turn, last_lines, spool, end)
 
   var follower = Follower {
     run,
@@ -56,9 +132,19 @@ pub fn follow(run: Run, bookmark: BookmarkName?, last_lines: Size?, timeout: Dur
   state
 }
 
+fn find_start(turn: Turn?, last_lines: Size?, spool: io.File, end: Size) -> Size {
+  if turn is some(held) { return reading.load_bookmark(held.bookmark) }
+  if last_lines is some(count) { lines.start_of_last(spool, end, count) } else { 0 }
+}
+
 // Returns the final state, and how far to print. The wait has a task of its own, so that a slow
 // reader can't put off the deadline, and with it the end.
 fn Follower.watch(edit self, deadline: MonotonicTime) -> (State, Size) {
+  claim if succeeds { has_printed_spool(old @at, @at) }
+  claim before offsets.save(folder, file, offset) {
+    is_held(old @turn, folder, file) and has_printed_spool(old @at, offset)
+  }
+
   run = @run
   spool = @spool
   tasks.all(
@@ -73,7 +159,14 @@ fn Follower.watch(edit self, deadline: MonotonicTime) -> (State, Size) {
 }
 
 fn Follower.print_until_canceled(edit self) {
+  claim if succeeds { has_printed_spool(old @at, @at) }
+  claim before offsets.save(folder, file, offset) {
+    is_held(old @turn, folder, file) and has_printed_spool(old @at, offset)
+  }
+
   while tasks.yield_now() {
+    invariant has_printed_spool(old @at, @at)
+
     size = @run.spooled_bytes(:running)
     @check_uncut(size)
     if @at < size {
@@ -88,8 +181,15 @@ fn Follower.print_until_canceled(edit self) {
 }
 
 fn Follower.finish(edit self, end: Size) {
+  claim if succeeds { @at == max(old @at, end) and has_printed_spool(old @at, @at) }
+  claim before offsets.save(folder, file, offset) {
+    is_held(old @turn, folder, file) and has_printed_spool(old @at, offset)
+  }
+
   @check_uncut(@spool.size())
   while @at < end {
+    invariant has_printed_spool(old @at, @at)
+
     @print_piece(end)
     if @is_save_due() { @move_bookmark() }
   }
@@ -114,10 +214,11 @@ fn Follower.print_piece(edit self, end: Size) {
 fn Follower.is_save_due(self) -> Bool { Clock.monotonic() >= @next_save }
 
 fn Follower.move_bookmark(edit self) {
+  // Bytes that a power failure could still take away are never marked as read.
+  claim before offsets.save(_, _, _) { io.Folder.sync(path: runs.spool_file) returned _ }
+
   turn = @turn else return
   if @saved_offset == @at { return }
-
-  // Bytes that a power failure could still take away are never marked as read.
   reading.sync_spool(@run)
 
   // If a finished run is removed, its bookmarks go too, but the rest can still be printed.

@@ -103,6 +103,19 @@ fn print_output(run: Run, options: ReadOptions) -> u8 {
 }
 
 fn follow(run: Run, options: ReadOptions, timeout: Duration) -> u8 {
+  claim if succeeds and result == 0 {
+    any Run.ending(_, _) returned some(ending) {
+      states.is_success(ending)
+        and (following.follow returned :finished(ending) or ending.output_bytes == 0)
+    }
+  }
+
+  claim before following.follow(_, bookmark, last_lines, _) {
+    bookmark == options.bookmark and last_lines == options.last?.count
+  }
+
+  claim never uses Stdout except [following.follow]
+
   state = following.follow(run, options.bookmark, options.last?.count, timeout) catch io.Error(e) {
     if e.reason is :closed { return closed_pipe_code }
     excuse_missing_spool(run, e) catch io.Error { reason: :missing, .. } {
@@ -229,9 +242,13 @@ fn perform(action: Action) -> u8 {
     Console.print called and last Run.state returned state and result == state.exit_code()
   }
 
-  // A read and a cancel are carried out as they were asked for, and their codes are passed on.
+  // A read, a follow and a cancel are carried out as asked, and their codes are passed on.
   claim if succeeds and action is :read(_, options) {
     any print_output(_, asked) returned code { asked == options and code == result }
+  }
+
+  claim if succeeds and action is :follow(_, options, _) {
+    any follow(_, asked, _) returned code { asked == options and code == result }
   }
 
   claim if succeeds and action is :cancel(_) { last cancel returned code and code == result }

@@ -30,7 +30,7 @@ pub spec fn spool_holds(contents: [u8]) -> Bool {
   }
 }
 
-spec fn has_printed(contents: [u8], start: Size, end: Size) -> Bool {
+pub spec fn has_printed(contents: [u8], start: Size, end: Size) -> Bool {
   if start == end {
     io.printed() == contents[..0]
   } else {
@@ -74,7 +74,7 @@ pub fn print_last(run: Run, count: Size) {
   print_range(spool, lines.start_of_last(spool, end, count), end)
 }
 
-spec fn is_bookmark(run: Run, name: BookmarkName, folder: io.Folder, file: Str) -> Bool {
+pub spec fn is_bookmark(run: Run, name: BookmarkName, folder: io.Folder, file: Str) -> Bool {
   file == offset_file and any io.Folder.subfolder(parent, path) returned opened {
     identical(parent, run.folder) and path == "bookmarks/{name}" and identical(opened, folder)
   }
