@@ -45,5 +45,6 @@
 - A follower prints each new byte within a second. Unless a write is blocked, its bookmark is at most two seconds behind. One that fails or is killed leaves the bookmark where it had got to.
 - A follower's end is fixed when `wait` would return, even if a write is blocked just then. It prints up to there, however long its reader takes, and reports the state of that moment. If that report can't be written, the exit code stays the same.
 - A follower exits with 2 if the spool is cut short of what it has printed, or if the run's folder is removed before it has seen the run end. After that, it prints the rest. It follows a renamed folder, and carries on without a bookmark that has been removed.
+- If a failing disk loses a running job's latest bytes, a read or a follower may print zeros in their place. That run isn't a success.
 - A closed pipe ends a read or a follower with 141 at its next write, and any other failed write ends it with 2.
 - For `--last N`, a line ends with a newline byte, and an unfinished last line counts as one. N is written in digits alone, so `+5` is refused, and it may be of any size.

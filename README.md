@@ -34,7 +34,20 @@ Each job gets the variable `LATER_RUN`, whose value is the run's *mark*. `cancel
 
 Where systemd kills a user's processes at logout, it kills keepers too. There, use `loginctl enable-linger` and start runs under `systemd-run --user --scope`. NOTES.md has the finer rules.
 
+## Coming back to a running job
+    later follow q3 -b me             # what you haven't seen yet, then the rest as it comes
+    later follow q3 --last 20         # the same from the last 20 lines, and no bookmark moves
+    later follow q3 --timeout 1m      # stops with what had been spooled after a minute
+    later read q3 -n 20               # just the last 20 lines
+
+`follow` lasts as long as `wait` would. Standard output gets only the job's bytes. Once they're all printed, it writes `wait`'s line to standard error, and exits with the code in the table above. Ctrl-C ends the follower, and the job goes on.
+
+`follow` and `read` share their bookmarks, so after you reconnect, run the same command again. It may repeat the last two seconds or so. But bytes that were written to a terminal whose connection had died count as read, though you never saw them. `--last` shows them again.
+
+A follower keeps its bookmark's turn until it exits. So if yours is refused, the one in your old session is probably still there. End it, or use `--last`.
+
 ## Limits
+- A follower with a bookmark waits for the disk each time it moves that. If a sync takes seconds, its output and its bookmark are that much later.
 - A process escapes a cancel if it has dropped or hidden `LATER_RUN`, and nothing else leads to it. `env -i` drops it. A program hides it by writing over its variables, as some do to set their title, or by keeping you from reading them, as under `sudo`.
 - An orphan's next write gets SIGPIPE, which ends most jobs.
 - Containers are told apart by when their process 1 started. If two hide that, or started in the same hundredth of a second, an orphan in one looks abandoned from the other.
@@ -50,16 +63,18 @@ Each proof is about one process, and what the system answered it. None shows tha
 - **Success.** `status` and `wait` return 0 only if they've read an ending that says that the job exited with 0, wasn't canceled and had all of its output saved. The first line of `status`, `wait` or `cancel` has the word "succeeded" in just that case. The other lines and exit codes are only tested.
 - **The ending.** Its exit is the one that the system reported. It says "canceled" exactly if the keeper read a SIGTERM, and otherwise the keeper found no signal waiting after its wait for the job. It calls the output complete only if the pipe was read to its end, each piece was written and then synced, no sync failed, and the keeper didn't shorten the file. Its size then counts every byte read, and is otherwise no more than that. Every try at saving it writes the same ending. When the keeper tries again, and that a healthy run does end as a success, are only tested.
 - **The state** follows, as the table says, from this folder's ending and lock, the current boot and container, and a look at the receipt's job. An ending stands if the lock's file is missing. A run is abandoned only if a look showed that the job had gone, and lost only if another boot's identifier was read. A look that fails doesn't count. Parsing /proc is only tested.
-- **Reading.** A read that succeeds has printed each byte from its bookmark, or from the beginning, once and in order, as long as nobody rewrites those bytes. It goes as far as the ending says, or `output.synced` for a lost run, or else the size that the spool had. The bookmark moves past just those bytes, after they're printed. A name always loads and saves the same file, and a saved offset loads as the same number. That readers take turns is only tested.
+- **Reading.** A read that succeeds has printed each byte from its bookmark, or from the beginning, once and in order, as long as nobody rewrites those bytes. With `--last N` it starts at the last N lines, or at the first byte if there are fewer. It goes as far as the ending says, or `output.synced` for a lost run, or else the size that the spool had. The bookmark moves past just those bytes, after they're printed. A name always loads and saves the same file, and a saved offset loads as the same number. That readers take turns is only tested.
+- **Following.** `follow` returns 0 only if it has read the ending of a success, and has printed each byte from its starting point up to that ending's size, once and in order, as long as nobody rewrites those bytes. It loads and saves the same file as a read of that bookmark, and only saves an offset that it has printed up to, after a sync of the spool. It sends no signal, and saves no other file. How promptly it prints and stops, that its bookmark does move, its report and its other exit codes, and that a stalled follower doesn't hold the job back, are only tested.
 - **Whom a cancel signals.** Nobody, unless the boot and the container match the receipt's. Then only the receipt's keeper and job, a process whose pid showed the receipt's mark after its start time was read, and one that a scan showed as the child of a known process. Being in a known process's session counts only if the job itself led to that process. The known one must still have had its pid, start time and session after the scan. Each signal is sent with a pid and a start time, which the runtime checks. Reading a mark from /proc is only tested.
 - **When a cancel is done.** `cancel` returns 0 only if it has read an ending that warns of no survivors, or has found the lock free and seen another boot or the job gone. Unless it saw another boot or container, or the receipt has no mark, its last search for the mark also has to have called itself complete, and each process that it found has to have been seen gone. A canceled run's ending has that warning exactly if the keeper's last try at stopping the job failed. Stopping a job succeeds only once every process that it found has been seen gone. That it finds them all, marked or not, and ends, is only tested, and NOTES.md says what it can miss.
-- **The command line.** `main` carries out a `read` with the bookmark that was parsed, unless the ending counts no output, and passes on the code of a `read` or a `cancel`. Parsing it is only tested.
+- **The command line.** `main` carries out a `read` or a `follow` with the bookmark or the number of lines that was parsed, unless the ending counts no output, and passes on their codes and a `cancel`'s. Parsing it is only tested.
 - **Starting.** `start` starts a keeper only after making the folder, and in a new session. The keeper takes the lock, saves a receipt that can't replace another, and only then tells the job to begin. The job doesn't begin until it's told. That the keeper holds the lock to the end is only tested.
 
 ## What's only tested
-- On a simulated machine: kills, power failures, full or failing disks, failed reads of /proc and refused signals at the steps of a start, a read and a cancel. Also failed reads during `status` and `wait`, and readers who share a bookmark.
+- On a simulated machine: kills, power failures, full or failing disks, failed reads of /proc and refused signals at the steps of a start, a read, a follow and a cancel. Also failed reads during `status` and `wait`, and readers who share a bookmark.
 - On that machine too: marked processes at each stage of a run, passing troubles while the ending is saved, and a finished run without its empty files.
 - On a simulated disk, and with real processes: a spool that's cut while the job runs is noticed, and isn't filled up with zeros.
 - Against a model of the process table, in which pids are reused between any two calls: a cancel signals no stranger, and stops every marked process, and the job's relatives however deep they are. And once it has begun, a failed read doesn't make it leave a child behind.
 - With real processes, in test/: a terminal's hangup, racing starts, killed keepers, process trees, the mark that a job gets, daemons, leftovers, nested runs, and binary output that's read as it's written.
+- With real processes too: followers that are stalled, slow, killed or hung up on, a job that writes without pause, removed runs, a follower's memory, and `--last` on a sparse spool of a terabyte.
 - A reboot, a container, a reused pid and a /proc that hides processes or their variables are played by editing the run's files or a fake /proc, and have never been tried for real.
