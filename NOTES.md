@@ -1,5 +1,8 @@
 # Notes
 
+## Open question
+- **Should a job that exits with 0 be a success if `--max-output` threw some of its output away?** The ticket says that it's reported "as usual", and doesn't name rule 2, by which a success has all of its output saved. So rule 2 stands: that run is "finished: failed, the job exited with code 0, and the end of its output may be missing", and `status`, `wait` and `follow` exit with 1. To make it a success, reword rule 2, and leave the limit out of the ending's `is_output_complete`.
+
 ## Rules that must always hold
 1. My job keeps running, and its output keeps being saved, when my terminal goes away.
 2. A run is never called successful unless its keeper recorded that the job exited with 0, wasn't canceled, and had all of its output saved.
@@ -12,6 +15,8 @@
 9. A recorded ending never changes.
 10. `follow` exits with 0 only if my run succeeded, and it has printed every byte from its starting point to the end, once and in order.
 11. No follower, even a stalled one, stops or holds back my job.
+12. My run's spool never grows past its limit, and holds the very beginning of what the job printed.
+13. Reaching the limit never stops my job or holds it back.
 
 ## Other rules
 - A run lasts until its job has exited and its output is closed, as with `job | tee log`. So an ending always covers all of the output.
@@ -23,7 +28,9 @@
 - The run folder is private to its user, and the folder above it has to exist.
 - A run with a recorded ending doesn't need its empty files: keeper.lock, keeper.log, or the `output` of a job that printed nothing. With no ending, a missing keeper.lock is an error.
 - A program that's missing or isn't executable is refused before the folder is made. One that fails to load later ends the run with code 126 or 127, and the reason is in the spool.
-- While the disk is full, the keeper waits for room, which holds the job back. After any other disk error the job runs on, the rest of its output is dropped, and the run isn't a success.
+- A job that prints exactly its limit has had all of its output saved, so it can succeed, and `status` still says "reached". That word goes by the size on the `output:` line.
+- `--max-output` takes leading zeros and any number of digits, and `status` shows the exact number of bytes, however large. An older build can't open a run that has a limit.
+- While the disk is full, the keeper waits for room, which holds the job back, unless the spool has reached its limit. After any other disk error the job runs on, the rest of its output is dropped, and the run isn't a success.
 - If the ending can't be saved, the keeper tries the same one again each second for a minute, and the run is running meanwhile, even while a folder has the name ending.json. After that the run is abandoned, and keeper.log says why. A full disk is waited for without limit, and the minute starts afresh after it.
 - If `output` is cut while the keeper is at work, as by `: > output` or logrotate, the job runs on, the rest of its output is dropped, and the run isn't a success. Once it has ended, `read` refuses it as damaged. Other edits of `output` aren't looked for.
 - Output is synced within about a second of a pause, or every second while it flows. A lost run is read only as far as `output.synced` says, with a warning if `output` has more.
