@@ -141,7 +141,7 @@ fn keep_run(run: Path, command: Words, grace: Duration, signals: sockets.SignalQ
   folder = io.Folder.open_to_edit(run)
   lock = folder.create_new(runs.lock_file, replacing: none)
   lock.lock(0s)
-  var spool = Spool.create(folder)
+  var spool = Spool.create(folder, limit: none)
 
   mark = "{uuid.v4(Random.bytes(16))}"
   marked = exec.any_env(mark_variable, mark)
@@ -185,7 +185,7 @@ fn keep_run(run: Path, command: Words, grace: Duration, signals: sockets.SignalQ
     was_canceled: cancel is not :not_asked,
     may_have_survivors: cancel is :given_up,
     output_bytes: spool.synced_size,
-    is_output_complete: not spool.has_lost_output,
+    is_output_complete: spool.is_complete(),
   })
 }
 

@@ -13,16 +13,20 @@ const full_disk_pause = 1s
 pub type Spool {
   folder: read io.Folder,
   file: io.File,
+  pub readonly limit: Size?,
   last_nonzero_at: Size? = none,
   pub readonly size: Size = 0,
   pub readonly synced_size: Size = 0,
-  pub readonly has_lost_output: Bool = false,
+  pub readonly has_lost_output: Bool = false,  // because something went wrong
+  pub readonly has_overflowed: Bool = false,   // The job has printed more than the limit.
 }
   claim @synced_size <= @size
 
-pub fn Spool.create(folder: io.Folder) -> Spool {
-  Spool { folder, file: folder.create_new(runs.spool_file, replacing: none) }
+pub fn Spool.create(folder: io.Folder, limit: Size?) -> Spool {
+  Spool { folder, file: folder.create_new(runs.spool_file, replacing: none), limit }
 }
+
+pub fn Spool.is_complete(self) -> Bool { not @has_lost_output and not @has_overflowed }
 
 spec fn bytes_read() -> Int {
   Net.read.calls.sum(call => if call.result is some(:ok(count)) { count } else { 0 })
@@ -84,7 +88,8 @@ pub fn Spool.fill_from(edit self, pipe: net.ConnId) {
   }
 }
 
-// After a loss, output is still read and thrown away, so that the job can finish its work.
+// After a loss, or past the limit, output is still read and thrown away, so that the job can finish
+// its work.
 fn Spool.add(edit self, chunk: [u8]) {
   // Each write begins where the last one ended, and none follows a chunk that was dropped.
   claim before io.File.write_at(_, at, bytes) {
@@ -97,16 +102,20 @@ fn Spool.add(edit self, chunk: [u8]) {
   claim @synced_size == old @synced_size or io.File.sync returned _
 
   if @has_lost_output { return }
+  kept = if @limit is some(limit) { chunk.first_items(limit - @size) } else { chunk }
+  if kept.size < chunk.size { @has_overflowed = true }
+  if kept.is_empty() { return }
+
   retry_while_full(() => {
     @check_uncut()
-    @file.write_at(@size, chunk)
+    @file.write_at(@size, kept)
     @check_uncut()
   }) catch e {
     return @give_up("{e}")
   }
 
-  if chunk.find_last_where(byte => byte != 0) is some(at) { @last_nonzero_at = @size + at }
-  @size += chunk.size
+  if kept.find_last_where(byte => byte != 0) is some(at) { @last_nonzero_at = @size + at }
+  @size += kept.size
 }
 
 // Someone may cut the file, to make room. If that falls just before a write, the write fills the
