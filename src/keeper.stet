@@ -19,6 +19,7 @@ import uuid
 import ./processes
 import ./records { Ending, Exit, Receipt, mark_variable }
 import ./runs
+import ./sizes { OutputLimit }
 import ./spools { Spool }
 import ./states { State }
 import ./stopping
@@ -41,7 +42,7 @@ const ending_pause = 1s
 const ending_retries = 60
 
 // Returns once the job has been let through the gate.
-pub fn launch(run: Path, command: Words, grace: Duration) {
+pub fn launch(run: Path, command: Words, grace: Duration, max_output: OutputLimit?) {
   claim before exec.start_detached(_, _) { file_details.make_folder(run) returned _ }
   claim before exec.start_detached(_, options) { options.group is :new_session }
 
@@ -50,7 +51,8 @@ pub fn launch(run: Path, command: Words, grace: Duration) {
   // Of several launchers, only one can make the folder.
   file_details.make_folder(run, 0o700)
   log: Path = "{run}/keeper.log"
-  role: List<Text> = ["keep", "--grace={grace.ms()}ms"]
+  var role: List<Text> = ["keep", "--grace={grace.ms()}ms"]
+  if max_output is some(limit) { role.push("--max-output={limit}") }
 
   // If a job is starting this run, its mark mustn't lead its own cancel to this keeper.
   unmarked = exec.unset(mark_variable)
@@ -63,11 +65,20 @@ pub fn launch(run: Path, command: Words, grace: Duration) {
 }
 
 // SIGTERM cancels the run. The other two are caught only so that they can't kill the keeper.
-pub fn keep(run: Path, command: Words, grace: Duration) {
-  sockets.receive_signals([:term, :hup, :int], signals => keep_run(run, command, grace, signals))
+pub fn keep(run: Path, command: Words, grace: Duration, max_output: OutputLimit?) {
+  sockets.receive_signals(
+    [:term, :hup, :int],
+    signals => keep_run(run, command, grace, max_output, signals),
+  )
 }
 
-fn keep_run(run: Path, command: Words, grace: Duration, signals: sockets.SignalQueue) {
+fn keep_run(
+  run: Path,
+  command: Words,
+  grace: Duration,
+  max_output: OutputLimit?,
+  signals: sockets.SignalQueue,
+) {
   claim before open_gate(_) { save_receipt returned _ }
 
   // Whoever can read the receipt finds the lock taken, so a starting run isn't called orphaned.
@@ -141,7 +152,7 @@ fn keep_run(run: Path, command: Words, grace: Duration, signals: sockets.SignalQ
   folder = io.Folder.open_to_edit(run)
   lock = folder.create_new(runs.lock_file, replacing: none)
   lock.lock(0s)
-  var spool = Spool.create(folder, limit: none)
+  var spool = Spool.create(folder, limit: max_output?.file_size())
 
   mark = "{uuid.v4(Random.bytes(16))}"
   marked = exec.any_env(mark_variable, mark)
@@ -157,6 +168,7 @@ fn keep_run(run: Path, command: Words, grace: Duration, signals: sockets.SignalQ
     keeper: processes.identify(Process.pid()),
     job: processes.identify(Exec.pid(child)),
     mark,
+    max_output,
   }
 
   save_receipt(folder, receipt)

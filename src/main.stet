@@ -10,6 +10,7 @@ import ./reading
 import ./records { Ending, Receipt }
 import ./reports
 import ./runs { Run }
+import ./sizes { OutputLimit }
 import ./states
 import ./stopping
 
@@ -28,6 +29,8 @@ type Action =
 
 data StartOptions {
   grace: Duration = 10s,  // how long a cancel waits between SIGTERM and SIGKILL
+  // keep only the first SIZE bytes of output, such as 4096, 64K, 500M or 2G
+  max_output: OutputLimit?,
 }
 
 data WaitOptions {
@@ -40,6 +43,7 @@ data ReadOptions {
 } where bookmark is none or last is none, "--last can't be used with a bookmark"
 
 Action is cli.Cli
+StartOptions is cli.Cli { max_output as "--max-output SIZE" }
 ReadOptions is cli.Cli { bookmark as "-b --bookmark NAME", last as "-n --last N" }
 
 // There's no way round the claims on who may be signaled.
@@ -255,14 +259,15 @@ fn perform(action: Action) -> u8 {
 
   match action {
     :start(run, command, options) =>
-      keeper.launch(run.path(), command_words(command), options.grace)
+      keeper.launch(run.path(), command_words(command), options.grace, options.max_output)
     :status(run) => return show_status(Run.open(run.path()))
     :wait(run, options) => return wait_for(Run.open(run.path()), options.timeout else forever)
     :read(run, options) => return print_output(Run.open(run.path()), options)
     :follow(run, options, limit) =>
       return follow(Run.open(run.path()), options, limit.timeout else forever)
     :cancel(run) => return cancel(Run.open(run.path()))
-    :keep(run, command, options) => keeper.keep(run.path(), command_words(command), options.grace)
+    :keep(run, command, options) =>
+      keeper.keep(run.path(), command_words(command), options.grace, options.max_output)
     :gate(_, command) => return keeper.gate(command_words(command))
   }
 

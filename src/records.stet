@@ -1,6 +1,7 @@
 // What a keeper records about its run. Both records are written once, and never change.
 import json { Json }
 import time
+import ./sizes { OutputLimit }
 
 pub type Pid = Int where it > 0
 
@@ -24,6 +25,7 @@ pub data Receipt {
   keeper: ProcessId,
   job: ProcessId,
   mark: Text? = none,  // No other run has it. Older receipts have none.
+  max_output: OutputLimit? = none,
 }
 
 pub type Exit = code(Int) | signal(Int)
