@@ -60,6 +60,23 @@ test "status describes a finished run" {
   })
 }
 
+test "status shows a receipt's limit after the output" {
+  with_old_run(() => {
+    (bytes, shown) = each(
+      ("6", "6 bytes, reached"),
+      ("7", "7 bytes"),
+      ("1024", "1,024 bytes"),
+      ("100000000000000000006", "100,000,000,000,000,000,006 bytes"),
+    )
+
+    write_file(
+      "q3/receipt.json",
+      receipt.replace(`"grace"`, "\"max_output\":\"{bytes}\",\"grace\""),
+    )
+    expect run_command("status q3").stdout.ends_with("output:  6 bytes\nlimit:   {shown}\n")
+  })
+}
+
 test "status gives the true ending of a run that didn't succeed" {
   with_old_run(() => {
     write_ending(`{"code":137}`)

@@ -1,8 +1,8 @@
 // Runs that are started with `--max-output`, on the simulated machine.
 import server/scenarios {
-  CommandResult, read_file, read_file_bytes, run_command, start_command, wait,
+  CommandResult, power_loss, read_file, read_file_bytes, run_command, start_command, wait,
 }
-import ./machine { SceneProcesses, headline, on_machine, start_job }
+import ./machine { SceneProcesses, headline, keeper_process, on_machine, start_job }
 import ./processes { Processes }
 
 with scenarios, Processes = SceneProcesses {}
@@ -51,6 +51,39 @@ test "a job that has passed its limit can be canceled" {
     expect run_command("cancel q3").exit_code == 0
     expect headline().starts_with("finished: canceled, the job was killed by signal 15")
     expect run_command("read q3") == CommandResult { stdout: "on" }
+  })
+}
+
+fn expect_status(exit_code: Int, last_lines: Str) {
+  status = run_command("status q3")
+  expect status.exit_code == exit_code and status.stdout.ends_with(last_lines)
+}
+
+test "status says that the limit is reached once the spool has that many bytes" {
+  on_machine(() => {
+    start_limited("8", "say=one sleep=10 say=two sleep=10")
+    wait(5s)
+    expect_status(3, "output:  4 bytes\nlimit:   8 bytes\n")
+    wait(10s)
+    expect_status(3, "output:  8 bytes\nlimit:   8 bytes, reached\n")
+    wait(10s)
+    expect_status(0, "output:  8 bytes\nlimit:   8 bytes, reached\n")
+  })
+}
+
+test "it shows the limit of a run that's orphaned, abandoned or lost" {
+  on_machine(() => {
+    last_lines = "output:  1 byte\nlimit:   1 byte, reached\n"
+    start_limited("1", "say=one sleep=60")
+    wait(5s)
+    keeper_process().signal(:kill)
+    wait(1s)
+    expect_status(4, last_lines)
+    wait(1m)
+    expect_status(5, last_lines)
+    power_loss()
+    Processes.boot_count += 1
+    expect_status(6, last_lines)
   })
 }
 

@@ -3,6 +3,7 @@ import printf
 import shlex
 import unix
 import ./records { Ending, Exit, Receipt }
+import ./sizes { OutputLimit }
 import ./states { State }
 
 pub fn headline(state: State) -> Text {
@@ -64,6 +65,10 @@ pub fn details(
 
   if state is :finished(ending) { lines.push("ended:   {ending.ended}") }
   lines.push("output:  {spooled_bytes.with_noun("byte", "bytes")}")
+  if receipt.max_output is some(limit) {
+    lines.push("limit:   {limit_phrase(limit, spooled_bytes)}")
+  }
+
   if state is :running and has_job_exited {
     lines.push(
       "note:    the job has exited, but something holds its output open, or the disk is full"
@@ -71,4 +76,10 @@ pub fn details(
   }
 
   lines.map(line => printf.replace_control_chars(line))
+}
+
+fn limit_phrase(limit: OutputLimit, spooled_bytes: Size) -> Text {
+  size = limit.file_size() else return "{limit.text().with_commas()} bytes"
+  amount = size.with_noun("byte", "bytes")
+  if spooled_bytes >= size { "{amount}, reached" } else { amount }
 }
