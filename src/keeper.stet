@@ -145,9 +145,13 @@ fn keep_run(
   claim before save_ending(_, ending) {
     any Spool.fill_from(spool, _) returned _ {
       ending.output_bytes == spool.synced_size
-        and ending.is_output_complete == not spool.has_lost_output
+        and ending.is_output_complete == (not spool.has_lost_output and not spool.has_overflowed)
     }
   }
+
+  // That spool has the limit that was asked for, and the receipt records the same one.
+  claim before Spool.fill_from(spool, _) { spool.limit == max_output?.file_size() }
+  claim before save_receipt(_, saved) { saved.max_output == max_output }
 
   folder = io.Folder.open_to_edit(run)
   lock = folder.create_new(runs.lock_file, replacing: none)

@@ -21,6 +21,8 @@ pub type Spool {
   pub readonly has_overflowed: Bool = false,   // The job has printed more than the limit.
 }
   claim @synced_size <= @size
+  claim if @limit is some(limit) { @size <= limit }
+  claim if @last_nonzero_at is some(at) { at < @size }
 
 pub fn Spool.create(folder: io.Folder, limit: Size?) -> Spool {
   Spool { folder, file: folder.create_new(runs.spool_file, replacing: none), limit }
@@ -32,19 +34,41 @@ spec fn bytes_read() -> Int {
   Net.read.calls.sum(call => if call.result is some(:ok(count)) { count } else { 0 })
 }
 
+// How much of a job's output its spool should keep.
+spec fn kept_of(printed: Int, limit: Size?) -> Int {
+  if limit is some(most) { min(printed, most) } else { printed }
+}
+
 spec fn are_writes_synced() -> Bool {
   after io.File.write_at(_, _, bytes) returned _ { bytes.is_empty() or io.File.sync returned _ }
 }
 
 // Returns when every writer has closed the pipe, or when this task is canceled.
 pub fn Spool.fill_from(edit self, pipe: net.ConnId) {
-  // Unless it admits to a loss, it has read the pipe to its end, and written and synced every byte.
+  // Unless it admits to a loss, it has read the pipe to its end, and written and synced every byte
+  // up to the limit.
   claim if not @has_lost_output {
     last Net.read returned :closed
-      and @size == old @size + bytes_read()
+      and @size == kept_of(old @size + bytes_read(), @limit)
+      and @has_overflowed == (old @has_overflowed or @size < old @size + bytes_read())
       and @synced_size == @size
       and io.File.sync never failed
   }
+
+  // A spool that calls itself complete has every byte, whatever its limit.
+  claim if @is_complete() { @size == old @size + bytes_read() }
+
+  // The file never grows past the limit, and no output is a reason to stop reading.
+  claim @limit == old @limit
+  claim before io.File.write_at(_, at, bytes) {
+    if old @limit is some(limit) { at + bytes.size <= limit }
+  }
+
+  claim before io.File.resize(_, size) {
+    if old @limit is some(limit) { size <= limit }
+  }
+
+  claim not last Net.read returned :ok(_)
 
   claim @has_lost_output or are_writes_synced()
   claim @has_lost_output or io.File.resize never returned _
@@ -65,7 +89,11 @@ pub fn Spool.fill_from(edit self, pipe: net.ConnId) {
     invariant @has_lost_output or io.File.resize never returned _
 
     // Each piece is written before the next is read, so none is left over when the pipe closes.
-    invariant @has_lost_output or (@size == old @size + bytes_read() and io.File.sync never failed)
+    invariant if not @has_lost_output {
+      @size == kept_of(old @size + bytes_read(), @limit)
+        and @has_overflowed == (old @has_overflowed or @size < old @size + bytes_read())
+        and io.File.sync never failed
+    }
 
     chunk.clear()
     patience = if @needs_sync() { sync_interval } else { forever }
@@ -93,12 +121,20 @@ pub fn Spool.fill_from(edit self, pipe: net.ConnId) {
 fn Spool.add(edit self, chunk: [u8]) {
   // Each write begins where the last one ended, and none follows a chunk that was dropped.
   claim before io.File.write_at(_, at, bytes) {
-    at == old @size and bytes == chunk and not old @has_lost_output
+    at == old @size
+      and bytes == chunk[..kept_of(at + chunk.size, old @limit) - at]
+      and not old @has_lost_output
   }
 
-  claim @has_lost_output or @size == old @size + chunk.size
+  // At the limit it doesn't write, sync or pause, so not even a full disk holds the job back.
+  claim if old @limit == old @size {
+    io.File.write_at never called and io.File.sync never called and retry_while_full never called
+  }
+
+  claim @has_lost_output or @size == kept_of(old @size + chunk.size, @limit)
   claim if old @has_lost_output { @has_lost_output }
-  claim @size == old @size or (@size == old @size + chunk.size and last io.File.write_at returned _)
+  claim @size == old @size
+    or (@size == kept_of(old @size + chunk.size, @limit) and last io.File.write_at returned _)
   claim @synced_size == old @synced_size or io.File.sync returned _
 
   if @has_lost_output { return }
