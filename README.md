@@ -46,6 +46,14 @@ Where systemd kills a user's processes at logout, it kills keepers too. There, u
 
 A follower keeps its bookmark's turn until it exits. So if yours is refused, the one in your old session is probably still there. End it, or use `--last`.
 
+## Keeping only the beginning of the output
+    later start --max-output 1K q5 seq 100000
+    later status q5                   # … limit:   1,024 bytes, reached
+
+The spool keeps exactly the first SIZE bytes of the job's two streams together, even if that ends in the middle of a line. The rest is thrown away, and the job runs on to its own end. `read`, `follow`, bookmarks and `--last` work on what was kept. SIZE is a whole number from 1 up, with an optional `K`, `M` or `G` for 1024, 1024² or 1024³ bytes. A run that the job starts doesn't inherit it.
+
+**A job that prints more than its limit isn't called a success,** even if it exits with 0, since some of its output wasn't saved. The first line still gives its exit code, and adds that the end of its output may be missing.
+
 ## Limits
 - A follower with a bookmark waits for the disk each time it moves that. If a sync takes seconds, its output and its bookmark are that much later.
 - A process escapes a cancel if it has dropped or hidden `LATER_RUN`, and nothing else leads to it. `env -i` drops it. A program hides it by writing over its variables, as some do to set their title, or by keeping you from reading them, as under `sudo`.
@@ -55,13 +63,14 @@ A follower keeps its bookmark's turn until it exits. So if yours is refused, the
 - If one of a job's processes adopts orphans, as `tini -s` does, the keeper of a run that's started below it becomes its child, and is canceled with it.
 
 ## How it works
-`start` leaves a *keeper* in a session of its own. The keeper locks `keeper.lock`, and writes `receipt.json`, with the mark, the boot's identifier and the pid and start time of itself and of the job. Only then does it let the job begin. It copies the job's output to `output`, and finally writes `ending.json`. Its own troubles go to `keeper.log`.
+`start` leaves a *keeper* in a session of its own. The keeper locks `keeper.lock`, and writes `receipt.json`, with the mark, any limit on output, the boot's identifier and the pid and start time of itself and of the job. Only then does it let the job begin. It copies the job's output to `output`, and finally writes `ending.json`. Its own troubles go to `keeper.log`.
 
 ## What's proved
 Each proof is about one process, and what the system answered it. None shows that a file survives a crash, that a lock keeps others out, or that nobody edits the run's folder.
 
 - **Success.** `status` and `wait` return 0 only if they've read an ending that says that the job exited with 0, wasn't canceled and had all of its output saved. The first line of `status`, `wait` or `cancel` has the word "succeeded" in just that case. The other lines and exit codes are only tested.
-- **The ending.** Its exit is the one that the system reported. It says "canceled" exactly if the keeper read a SIGTERM, and otherwise the keeper found no signal waiting after its wait for the job. It calls the output complete only if the pipe was read to its end, each piece was written and then synced, no sync failed, and the keeper didn't shorten the file. Its size then counts every byte read, and is otherwise no more than that. Every try at saving it writes the same ending. When the keeper tries again, and that a healthy run does end as a success, are only tested.
+- **The ending.** Its exit is the one that the system reported. It says "canceled" exactly if the keeper read a SIGTERM, and otherwise the keeper found no signal waiting after its wait for the job. It calls the output complete only if the pipe was read to its end, each piece was written whole and then synced, no sync failed, and the keeper didn't shorten the file. Its size then counts every byte read, and is otherwise no more than that. Every try at saving it writes the same ending. When the keeper tries again, and that a healthy run does end as a success, are only tested.
+- **The limit on output.** The keeper never writes or resizes the spool past the limit that it was given, which is the one in the receipt. Each write is the beginning of the piece just read, and starts where the last one ended. Unless the keeper admits to a loss, it has read the pipe to its end, and written and synced exactly the bytes up to the limit. It never stops reading because of what it has read, and a piece that comes once the limit is reached isn't written or waited on. Turning SIZE into bytes, handing it to the keeper, the line in `status`, and that a real job isn't held back and can still be canceled, are only tested.
 - **The state** follows, as the table says, from this folder's ending and lock, the current boot and container, and a look at the receipt's job. An ending stands if the lock's file is missing. A run is abandoned only if a look showed that the job had gone, and lost only if another boot's identifier was read. A look that fails doesn't count. Parsing /proc is only tested.
 - **Reading.** A read that succeeds has printed each byte from its bookmark, or from the beginning, once and in order, as long as nobody rewrites those bytes. With `--last N` it starts at the last N lines, or at the first byte if there are fewer. It goes as far as the ending says, or `output.synced` for a lost run, or else the size that the spool had. The bookmark moves past just those bytes, after they're printed. A name always loads and saves the same file, and a saved offset loads as the same number. That readers take turns is only tested.
 - **Following.** `follow` returns 0 only if it has read the ending of a success, and has printed each byte from its starting point up to that ending's size, once and in order, as long as nobody rewrites those bytes. It loads and saves the same file as a read of that bookmark, and only saves an offset that it has printed up to, after a sync of the spool. It sends no signal, and saves no other file. How promptly it prints and stops, that its bookmark does move, its report and its other exit codes, and that a stalled follower doesn't hold the job back, are only tested.
@@ -77,4 +86,5 @@ Each proof is about one process, and what the system answered it. None shows tha
 - Against a model of the process table, in which pids are reused between any two calls: a cancel signals no stranger, and stops every marked process, and the job's relatives however deep they are. And once it has begun, a failed read doesn't make it leave a child behind.
 - With real processes, in test/: a terminal's hangup, racing starts, killed keepers, process trees, the mark that a job gets, daemons, leftovers, nested runs, and binary output that's read as it's written.
 - With real processes too: followers that are stalled, slow, killed or hung up on, a job that writes without pause, removed runs, a follower's memory, and `--last` on a sparse spool of a terabyte.
+- With a limit on output: faults at each step of a simulated run, a full disk and a cut spool. With real processes, binary output, a job that prints flat out, and a nested run.
 - A reboot, a container, a reused pid and a /proc that hides processes or their variables are played by editing the run's files or a fake /proc, and have never been tried for real.
