@@ -66,18 +66,17 @@ The spool keeps exactly the first SIZE bytes of the job's two streams together, 
 `start` leaves a *keeper* in a session of its own. The keeper locks `keeper.lock`, and writes `receipt.json`, with the mark, any limit on output, the boot's identifier and the pid and start time of itself and of the job. Only then does it let the job begin. It copies the job's output to `output`, and finally writes `ending.json`. Its own troubles go to `keeper.log`.
 
 ## What's proved
-Each proof is about one process, and what the system answered it. None shows that a file survives a crash, that a lock keeps others out, or that nobody edits the run's folder.
+Each proof is about what one process does with the answers that the system gives it. None shows that a file survives a crash, that a lock keeps others out, or that nobody edits the run's folder. The proofs rule out wrong answers, but allow giving up. So it's only tested that a healthy run succeeds, and that commands do answer, and promptly. Parsing the command line and /proc is only tested too.
 
-- **Success.** `status` and `wait` return 0 only if they've read an ending that says that the job exited with 0, wasn't canceled and had all of its output saved. The first line of `status`, `wait` or `cancel` has the word "succeeded" in just that case. The other lines and exit codes are only tested.
-- **The ending.** Its exit is the one that the system reported. It says "canceled" exactly if the keeper read a SIGTERM, and otherwise the keeper found no signal waiting after its wait for the job. It calls the output complete only if the pipe was read to its end, each piece was written whole and then synced, no sync failed, and the keeper didn't shorten the file. Its size then counts every byte read, and is otherwise no more than that. Every try at saving it writes the same ending. When the keeper tries again, and that a healthy run does end as a success, are only tested.
-- **The limit on output.** The keeper never writes or resizes the spool past the limit that it was given, which is the one in the receipt. Each write is the beginning of the piece just read, and starts where the last one ended. Unless the keeper admits to a loss, it has read the pipe to its end, and written and synced exactly the bytes up to the limit. It never stops reading because of what it has read, and a piece that comes once the limit is reached isn't written or waited on. Turning SIZE into bytes, handing it to the keeper, the line in `status`, and that a real job isn't held back and can still be canceled, are only tested.
-- **The state** follows, as the table says, from this folder's ending and lock, the current boot and container, and a look at the receipt's job. An ending stands if the lock's file is missing. A run is abandoned only if a look showed that the job had gone, and lost only if another boot's identifier was read. A look that fails doesn't count. Parsing /proc is only tested.
-- **Reading.** A read that succeeds has printed each byte from its bookmark, or from the beginning, once and in order, as long as nobody rewrites those bytes. With `--last N` it starts at the last N lines, or at the first byte if there are fewer. It goes as far as the ending says, or `output.synced` for a lost run, or else the size that the spool had. The bookmark moves past just those bytes, after they're printed. A name always loads and saves the same file, and a saved offset loads as the same number. That readers take turns is only tested.
-- **Following.** `follow` returns 0 only if it has read the ending of a success, and has printed each byte from its starting point up to that ending's size, once and in order, as long as nobody rewrites those bytes. It loads and saves the same file as a read of that bookmark, and only saves an offset that it has printed up to, after a sync of the spool. It sends no signal, and saves no other file. How promptly it prints and stops, that its bookmark does move, its report and its other exit codes, and that a stalled follower doesn't hold the job back, are only tested.
-- **Whom a cancel signals.** Nobody, unless the boot and the container match the receipt's. Then only the receipt's keeper and job, a process whose pid showed the receipt's mark after its start time was read, and one that a scan showed as the child of a known process. Being in a known process's session counts only if the job itself led to that process. The known one must still have had its pid, start time and session after the scan. Each signal is sent with a pid and a start time, which the runtime checks. Reading a mark from /proc is only tested.
-- **When a cancel is done.** `cancel` returns 0 only if it has read an ending that warns of no survivors, or has found the lock free and seen another boot or the job gone. Unless it saw another boot or container, or the receipt has no mark, its last search for the mark also has to have called itself complete, and each process that it found has to have been seen gone. A canceled run's ending has that warning exactly if the keeper's last try at stopping the job failed. Stopping a job succeeds only once every process that it found has been seen gone. That it finds them all, marked or not, and ends, is only tested, and NOTES.md says what it can miss.
-- **The command line.** `main` carries out a `read` or a `follow` with the bookmark or the number of lines that was parsed, unless the ending counts no output, and passes on their codes and a `cancel`'s. Parsing it is only tested.
-- **Starting.** `start` starts a keeper only after making the folder, and in a new session. The keeper takes the lock, saves a receipt that can't replace another, and only then tells the job to begin. The job doesn't begin until it's told. That the keeper holds the lock to the end is only tested.
+- **Starting.** The keeper starts in a session of its own, once the folder is made. The job doesn't begin until the keeper has taken the lock and saved a receipt, which can't replace another. That the keeper holds the lock to the end is only tested.
+- **Success.** `status` and `wait` exit with 0 only if the recorded ending says that the job exited with 0, wasn't canceled and had all of its output saved. The first line of `status`, `wait` or `cancel` has the word "succeeded" in just that case. The other lines and exit codes are only tested.
+- **The ending** has the exit that the system reported. It says "canceled" exactly if the keeper received SIGTERM, which it checks for once more after the job. It calls the output complete only if all of it was read, written and synced, and it never counts more bytes than the job printed. Every try at saving it writes the same ending.
+- **The state** follows the table above. A run is called abandoned only if its job was seen to have gone, and lost only if another boot's identifier was read. A failed read counts as neither. That a finished run doesn't need its keeper.lock is only tested.
+- **The limit on output.** The keeper never writes past the limit in the receipt, and what it writes is the beginning of the job's output, in order. It keeps every byte up to the limit and reads the job's output to its end, unless it gives up on the spool, as after a disk error. That reaching the limit doesn't make it give up, hold the job back or hinder a cancel is only tested. So are turning SIZE into bytes, handing that to the keeper, and the line in `status`.
+- **Reading.** A `read` that succeeds has printed each byte once and in order, from its bookmark, from the last N lines or from the beginning. It goes as far as the ending says, or for a lost run as far as was synced, or else to the spool's size at that moment. The bookmark moves past just those bytes, after they're printed, and the next read of that name starts there. That readers take turns is only tested.
+- **Following.** `follow` exits with 0 only if the run succeeded, and it has printed each byte from its starting point to the end, once and in order. It shares its bookmark with `read`, and never moves it past what it has printed. It sends no signal, and saves no other file. That its bookmark does move, its report and other exit codes, and that a stalled follower doesn't hold the job back, are only tested.
+- **Whom a cancel signals.** Nobody outside the run's boot and container. There, only the keeper, the job, processes that showed the run's mark, and their descendants. The job and its descendants also bring in the others in their sessions, and so on from those. Each signal names a start time as well as a pid, so it can't reach a stranger who has been given that pid. Which signals are sent, in what order and when, isn't proved. Nor is it that a run which the job starts is spared.
+- **When a cancel is done.** `cancel` exits with 0 only if the run is abandoned, lost, or finished with no warning of survivors. In the run's own boot and container, each process that its last search found with the run's mark must also have been seen gone. A canceled run's ending has that warning unless the keeper saw the job go, and every process that it found. That the searches find them all is only tested, and NOTES.md says what they can miss.
 
 ## What's only tested
 - On a simulated machine: kills, power failures, full or failing disks, failed reads of /proc and refused signals at the steps of a start, a read, a follow and a cancel. Also failed reads during `status` and `wait`, and readers who share a bookmark.
