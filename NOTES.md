@@ -1,8 +1,5 @@
 # Notes
 
-## Open question
-- **Should a job that exits with 0 be a success if `--max-output` threw some of its output away?** The ticket says that it's reported "as usual", and doesn't name rule 2, by which a success has all of its output saved. So rule 2 stands: that run is "finished: failed, the job exited with code 0, and the end of its output may be missing", and `status`, `wait` and `follow` exit with 1. To make it a success, reword rule 2, and leave the limit out of the ending's `is_output_complete`.
-
 ## Rules that must always hold
 1. My job keeps running, and its output keeps being saved, when my terminal goes away.
 2. A run is never called successful unless its keeper recorded that the job exited with 0, wasn't canceled, and had all of its output saved.
@@ -28,6 +25,7 @@
 - The run folder is private to its user, and the folder above it has to exist.
 - A run with a recorded ending doesn't need its empty files: keeper.lock, keeper.log, or the `output` of a job that printed nothing. With no ending, a missing keeper.lock is an error.
 - A program that's missing or isn't executable is refused before the folder is made. One that fails to load later ends the run with code 126 or 127, and the reason is in the spool.
+- A job that exits with 0 after passing its `--max-output` limit isn't a success, by rule 2.
 - A job that prints exactly its limit has had all of its output saved, so it can succeed, and `status` still says "reached". That word goes by the size on the `output:` line.
 - `--max-output` takes leading zeros and any number of digits, and `status` shows the exact number of bytes, however large. An older build can't open a run that has a limit.
 - While the disk is full, the keeper waits for room, which holds the job back, unless the spool has reached its limit. After any other disk error the job runs on, the rest of its output is dropped, and the run isn't a success.
