@@ -43,3 +43,32 @@ for n in $(seq 20); do
   expect_exit 1 later wait flood$n
   printf 'y\ny' | cmp - flood$n/output
 done
+
+# A spool that's rotated by renaming isn't called complete, and the job runs on.
+later start rotated sh -c "echo one; $await_file; echo two; touch rotated.done" rotated.end
+eventually test -s rotated/output
+mv rotated/output rotated/output.1
+: > rotated/output
+touch rotated.end
+expect_exit 1 later wait rotated
+expect_text out 'failed, the job exited with code 0, and the end of its output may be missing'
+[ -e rotated.done ] || fail "the job didn't finish"
+
+# Nor is one that's removed after the job's last write, or even after it has closed its output.
+for step in true 'exec > /dev/null 2>&1; sleep 0.3'; do
+  later start removed sh -c "echo one; $step; touch quiet; $await_file" removed.end
+  eventually test -s removed/output -a -e quiet
+  rm removed/output
+  touch removed.end
+  expect_exit 1 later wait removed
+  expect_text out 'exited with code 0, and the end of its output may be missing'
+  rm -r removed removed.end quiet
+done
+
+# Renaming the whole folder is harmless.
+later start before sh -c "echo one; $await_file; echo two" renamed.end
+eventually test -s before/output
+mv before after
+touch renamed.end
+expect_exit 0 later wait after
+[ "$(echo $(later read after))" = 'one two' ] || fail "the renamed run's output wasn't read"
