@@ -69,6 +69,7 @@ pub SceneProcesses is Processes {
 }
 
 // The program is always `job`, and its arguments are steps, as in `job say=hi sleep=60 exit=3`.
+// Those that remove, replace or rename a file do it in the folder q3, if they can.
 fn act_out(steps: [Text]) -> u8 {
   for step in steps {
     (verb, some(value)) = step.cut('=') else panic("a step has a value")
@@ -76,6 +77,12 @@ fn act_out(steps: [Text]) -> u8 {
     match verb {
       "say" => io.write_stdout("{value}\n") catch _ { return 141 }
       "touch" => io.save("./{value}", "") catch _ { return 1 }
+      "remove" => io.remove("./q3/{value}") catch _ {}
+      "replace" => io.save("./q3/{value}", "somebody else's words\n") catch _ {}
+      "rename" => {
+        (from, some(to)) = value.cut(':') else panic("it takes two names")
+        io.rename("./q3/{from}", "./q3/{to}") catch _ {}
+      }
       "sleep" => {
         _ = tasks.sleep(Duration.from_seconds(number else panic("it takes seconds")))
       }
