@@ -14,6 +14,7 @@
 11. No follower, even a stalled one, stops or holds back my job.
 12. My run's spool never grows past its limit, and holds the very beginning of what the job printed.
 13. Reaching the limit never stops my job or holds it back.
+14. My run isn't called a success unless its output was in its folder when it ended.
 
 ## Other rules
 - A run lasts until its job has exited and its output is closed, as with `job | tee log`. So an ending always covers all of the output.
@@ -30,7 +31,8 @@
 - `--max-output` takes leading zeros and any number of digits, and `status` shows the exact number of bytes, however large. An older build can't open a run that has a limit.
 - While the disk is full, the keeper waits for room, which holds the job back, unless the spool has reached its limit. After any other disk error the job runs on, the rest of its output is dropped, and the run isn't a success.
 - If the ending can't be saved, the keeper tries the same one again each second for a minute, and the run is running meanwhile, even while a folder has the name ending.json. After that the run is abandoned, and keeper.log says why. A full disk is waited for without limit, and the minute starts afresh after it.
-- If `output` is cut while the keeper is at work, as by `: > output` or logrotate, the job runs on, the rest of its output is dropped, and the run isn't a success. Once it has ended, `read` refuses it as damaged. Other edits of `output` aren't looked for.
+- If `output` is cut while the keeper is at work, as by `: > output`, the job runs on, the rest of its output is dropped, and the run isn't a success. Once it has ended, `read` refuses it as damaged.
+- If the job has printed anything, and `output` is found removed, renamed or replaced when the run ends, that's reported as after a cut. Until then the keeper goes on writing to the same file, so one that's renamed back in time is whole. Renaming the run's folder is harmless. Other edits of `output` aren't looked for.
 - Output is synced within about a second of a pause, or every second while it flows. A lost run is read only as far as `output.synced` says, with a warning if `output` has more.
 - An orphan's output is no longer spooled, and its next write gets SIGPIPE. `wait` lasts until the orphan has gone. Only the job's own process counts for that, and not its children.
 - Where /proc hides other users' processes (`hidepid`), a job that has changed its user, as under `sudo`, can't be told from a stranger who has its old pid. So it can't be canceled, and without a keeper the run is unreachable until that pid is free.

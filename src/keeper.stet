@@ -143,10 +143,16 @@ fn keep_run(
   }
 
   claim before save_ending(_, ending) {
-    any Spool.fill_from(spool, _) returned _ {
+    any Spool.confirm(spool) returned _ {
       ending.output_bytes == spool.synced_size
         and ending.is_output_complete == (not spool.has_lost_output and not spool.has_overflowed)
     }
+  }
+
+  // That spool is looked for once the job has ended, which may be long after its pipe was closed.
+  claim before Spool.confirm(spool) {
+    exec.wait_for_end returned _
+      and any Spool.fill_from(filled, _) returned _ { identical(filled, spool) }
   }
 
   // That spool has the limit that was asked for, and the receipt records the same one.
@@ -195,6 +201,7 @@ fn keep_run(
   cancel = if was_asked_late { try_to_stop(receipt) } else { early_cancel }
 
   exit = collect(job)
+  spool.confirm()
   save_ending(folder, Ending {
     exit,
     ended: Clock.now(),

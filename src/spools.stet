@@ -111,9 +111,32 @@ pub fn Spool.fill_from(edit self, pipe: net.ConnId) {
   }
 
   @sync()
-  if not @has_lost_output {
-    @check_uncut() catch e { @lose_the_rest("{e}") }
+}
+
+// Owns up to a loss unless the folder still has this very file, with all that was written to it.
+// An empty spool has nothing to lose.
+pub fn Spool.confirm(edit self) {
+  claim identical(self, Spool { ..old self, has_lost_output: @has_lost_output })
+  claim if old @has_lost_output { @has_lost_output }
+  claim @has_lost_output or @size == 0 or @was_seen_in_folder()
+
+  if @has_lost_output or @size == 0 { return }
+  {
+    @check_uncut()
+    named = @folder.stat(runs.spool_file) else fail @file.error(:missing)
+    if not named.is_same_file(@file.stat()) { fail @file.error(:changed) }
+  } catch e {
+    @lose_the_rest("{e}")
   }
+}
+
+spec fn Spool.was_seen_in_folder(self) -> Bool {
+  last io.Folder.stat(folder, name) returned some(named)
+    and identical(folder, @folder)
+    and name == runs.spool_file
+    and any io.File.stat(file) returned opened {
+      identical(file, @file) and opened.device == named.device and opened.inode == named.inode
+    }
 }
 
 // After a loss, or past the limit, output is still read and thrown away, so that the job can finish

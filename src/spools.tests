@@ -30,6 +30,7 @@ fn spool_steps(steps: List<ScriptStep>, limit: Size?) -> Spooled {
   var spool = Spool.create(folder, limit) catch e { panic("{e}") }
   folder.sync() catch e { panic("{e}") }
   spool.fill_from(Exec.stream(job, :output) else panic("it's a pipe"))
+  spool.confirm()
   Spooled {
     synced_size: spool.synced_size,
     has_lost_output: spool.has_lost_output,
