@@ -6,7 +6,15 @@ import ./records { Pid }
 
 type FewPids = Int where 2 <= it <= 6
 
-data Entry { seen: Sighting, is_ours: Bool, ignores_term: Bool = false, mark: Text? = none }
+data Entry {
+  seen: Sighting,
+  is_ours: Bool,
+  ignores_term: Bool = false,
+  mark: Text? = none,
+  awaits: Int? = none,  // It goes on to its next step once this pid has gone.
+  is_paused: Bool = false,
+  has_term: Bool = false,  // which it acts on once it's no longer paused
+}
 
 type Event =
   | nothing
@@ -24,6 +32,7 @@ shared type Table {
   hidden_pid: Int? = none,
   changing_pid: Int? = none,
   received: List<(Entry, unix.SignalKind)> = [],
+  set_off: List<Int> = [],  // those who acted on what was done to another
 }
 
 // As in Linux, a pid isn't free while a session still goes by it.
@@ -44,8 +53,9 @@ fn Table.add(
 
 fn Table.remove(edit self, pid: Int) {
   @entries.swap_remove(pid)
-  for _, edit entry in @entries {
+  for other, edit entry in @entries {
     if entry.seen.parent == pid { entry.seen.parent = 1 }
+    if entry.awaits == pid and not entry.is_paused { @set_off.push(other) }
   }
 }
 
@@ -102,9 +112,16 @@ Table is Processes {
     if entry.seen.id != id { return :gone }
     if @is_unkillable or sim.should_fail("signal") { return :refused }
     @received.push((entry, kind))
-    if kind is :kill or (kind is :term and not entry.ignores_term) { @remove(id.pid) }
+    @deliver(id.pid, kind)
     :sent
   }
+}
+
+fn Table.deliver(edit self, pid: Int, kind: unix.SignalKind) {
+  edit entry = @entries[pid]
+  if kind is :stop | :cont { entry.is_paused = kind is :stop }
+  if kind is :term and not entry.ignores_term { entry.has_term = true }
+  if kind is :kill or (entry.has_term and not entry.is_paused) { @remove(pid) }
 }
 
 with Processes = Table {}
@@ -339,4 +356,12 @@ test "a process that can never be read fails the search, but doesn't save the jo
   Processes.changing_pid = 6
   expect stop_job(job, here, 0s, our_mark) fails _
   expect Processes.entries.keys() == [6]
+}
+
+test "a script doesn't go on to its next step when /proc lists its worker before it" {
+  Processes.add(10000, parent: 9700, session: 10000, is_ours: true)
+  Processes.add(9700, parent: 1, session: 9700, is_ours: true)
+  Processes.entries[9700].awaits = 10000
+  stop_job(Processes.entries[9700].seen.id, here, 1s)
+  expect Processes.set_off == [] and Processes.entries.is_empty()
 }

@@ -1,0 +1,44 @@
+#!/bin/sh
+# A cancel reaches the whole of a real job as if at one moment.
+set -eu
+. "$(dirname "$0")/helpers.sh"
+
+# expect_canceled RUN OUTPUT cancels a run once it's up, and checks all that it has printed.
+expect_canceled() {
+  eventually grep -q up "$1/output"
+  expect_exit 0 later cancel "$1"
+  [ "$(echo $(later read "$1"))" = "$2" ] || fail "$1: expected '$2', but got: $(later read "$1")"
+}
+
+# The last stage of a pipeline doesn't take the cancel for the end of its input.
+cat > pipeline <<'SCRIPT'
+mkfifo "$1.pipe"
+sh -c 'echo half; exec sleep 50' > "$1.pipe" &
+for i in $(seq 200); do sleep 50 & done
+{ cat > /dev/null && echo published; } < "$1.pipe" &
+echo up
+wait
+SCRIPT
+
+later start kept sh pipeline kept
+expect_canceled kept up
+
+# Nor does it as an orphan, or as a leftover.
+later start orphan sh -c 'exec sh pipeline orphan > orphan.out'
+later start leftover sh -c 'sh pipeline leftover > leftover.out 2>&1 &'
+eventually test -s orphan.out -a -s leftover.out
+kill -KILL "$(pid_of orphan keeper)"
+eventually has_state orphan orphaned
+expect_exit 0 later wait leftover
+for run in orphan leftover; do
+  expect_exit 0 later cancel $run
+  [ "$(cat $run.out)" = up ] || fail "$run printed: $(cat $run.out)"
+done
+
+# Nor when it's killed at the end of the grace period.
+later start --grace 200ms stubborn sh -c 'trap "" TERM; . ./pipeline' sh stubborn
+expect_canceled stubborn up
+
+# A shell with job control goes on to its next step even if the last one is only paused.
+later start controlled bash -c 'set -m; sh -c "for i in \$(seq 64); do sleep 50 & done; echo up; wait"; echo second step began'
+expect_canceled controlled up
