@@ -12,6 +12,9 @@ data Entry {
   ignores_term: Bool = false,
   mark: Text? = none,
   awaits: Int? = none,  // It goes on to its next step once this pid has gone.
+  has_job_control: Bool = false,  // It also does so if a child is paused.
+  lag: u8 = 0,  // for how many calls it works on after SIGSTOP, as its other threads would
+  pauses_in: Int? = none,
   is_paused: Bool = false,
   has_term: Bool = false,  // which it acts on once it's no longer paused
 }
@@ -64,7 +67,21 @@ fn Table.fork(edit self, parent_pid: Int, pid: Pid) {
   @add(pid, parent_pid, parent.seen.session, parent.is_ours, parent.ignores_term, parent.mark)
 }
 
+fn Table.pause(edit self, pid: Int) {
+  @entries[pid].is_paused = true
+  @entries[pid].pauses_in = none
+  parent = @entries[pid].seen.parent
+  if @entries.get(parent) is some(Entry { has_job_control: true, is_paused: false, .. }) {
+    @set_off.push(parent)
+  }
+}
+
 fn Table.play_next_event(edit self) {
+  for pid in @entries.keys() {
+    calls = @entries[pid].pauses_in else continue
+    if calls == 0 { @pause(pid) } else { @entries[pid].pauses_in = calls - 1 }
+  }
+
   match @events.pop() else :nothing {
     :nothing => {}
     :exit(pid) => @remove(pid)
@@ -119,7 +136,15 @@ Table is Processes {
 
 fn Table.deliver(edit self, pid: Int, kind: unix.SignalKind) {
   edit entry = @entries[pid]
-  if kind is :stop | :cont { entry.is_paused = kind is :stop }
+  if kind is :stop and not entry.is_paused and entry.pauses_in is none {
+    entry.pauses_in = Int(entry.lag)
+  }
+
+  if kind is :cont {
+    entry.is_paused = false
+    entry.pauses_in = none
+  }
+
   if kind is :term and not entry.ignores_term { entry.has_term = true }
   if kind is :kill or (entry.has_term and not entry.is_paused) { @remove(pid) }
 }
@@ -363,5 +388,42 @@ test "a script doesn't go on to its next step when /proc lists its worker before
   Processes.add(9700, parent: 1, session: 9700, is_ours: true)
   Processes.entries[9700].awaits = 10000
   stop_job(Processes.entries[9700].seen.id, here, 1s)
+  expect Processes.set_off == [] and Processes.entries.is_empty()
+}
+
+// One of the job's processes. Its parent is an earlier one, and it may await any.
+data Worker {
+  parent: u8,
+  awaits: u8,
+  has_job_control: Bool,
+  lag: u8,
+  rank: u8,  // This decides where /proc lists it.
+}
+
+type Workers = List<Worker> where 1 <= it.size <= 8
+
+// The first is the job, and the others' pids follow its own.
+fn add_workers(workers: Workers, ignores_term: Bool) -> ProcessId {
+  for at, worker in workers {
+    parent = if at == 0 { 1 } else { 10 + Int(worker.parent) % at }
+    Processes.add(10 + at, parent, 10, true, ignores_term, our_mark)
+    edit entry = Processes.entries[10 + at]
+    entry.awaits = 10 + Int(worker.awaits) % workers.size
+    entry.has_job_control = worker.has_job_control
+    entry.lag = worker.lag
+  }
+
+  listed = Processes.entries.keys().sorted_by(pid => workers[pid - 10].rank)
+  Processes.entries = Map.of(listed, pid => (pid, Processes.entries[pid]))
+  Processes.entries[10].seen.id
+}
+
+test "whoever awaits whom, and in whatever order they're listed, nobody sees another stopped" (
+  workers: Workers,
+  ignores_term: Bool,
+  is_leftover: Bool,
+) {
+  leader = add_workers(workers, ignores_term)
+  stop_job(if is_leftover { none } else { leader }, here, 100ms, our_mark)
   expect Processes.set_off == [] and Processes.entries.is_empty()
 }
