@@ -15,6 +15,7 @@
 12. My run's spool never grows past its limit, and holds the very beginning of what the job printed.
 13. Reaching the limit never stops my job or holds it back.
 14. My run isn't called a success unless its output was in its folder when it ended.
+15. My cancel reaches the whole job as if at one moment: no part of it misses its SIGTERM, or is set off by another part's being canceled.
 
 ## Other rules
 - A run lasts until its job has exited and its output is closed, as with `job | tee log`. So an ending always covers all of the output.
@@ -38,6 +39,7 @@
 - Where /proc hides other users' processes (`hidepid`), a job that has changed its user, as under `sudo`, can't be told from a stranger who has its old pid. So it can't be canceled, and without a keeper the run is unreachable until that pid is free.
 - A run whose folder is seen from another machine, with no keeper holding the lock, is called lost.
 - A cancel reaches the job's session and its descendants, however deep, and their sessions. It also reaches each process that was started with exactly the run's mark, and that process's descendants. Sharing a session with a marked process isn't enough. A process whose variables the user may not read counts as unmarked.
+- A cancel pauses the processes with SIGSTOP, parents first, then signals them all, and then resumes them, children first. It does so for SIGKILL as well as for SIGTERM. It waits 5 seconds in all for them to pause, but only a tenth of a second for one that's blocked, as on a disk. Then it goes on without.
 - Marked processes are stopped whether the run is running, orphaned, abandoned or finished, but only in the receipt's boot and container. A succeeded run whose leftovers are canceled has still succeeded. A run with an older receipt has no mark, so once it's abandoned or finished, a cancel stops nothing.
 - A cancel misses a process that /proc hides, and an unmarked one that nothing leads to, even if that's because it was forked just as its parent died. If such a process holds the output open, the keeper gives up on it after 5 seconds.
 - If a process can't be stopped, or the search fails, `cancel` says so. It exits with 1 where the ending warns of survivors, and otherwise with 2. A search also fails if processes come and go too fast for it to read them all, until 10 seconds after the grace period.

@@ -22,6 +22,7 @@ pub shared type SceneProcesses {
   pub boot_count: Int = 1,
   pub unkillable: Sighting? = none,  // one that has changed its user, say
   pub strays: Map<Int, Stray> = Map(),
+  pub paused: Set<Int> = Set(),
 }
 
 pub SceneProcesses is Processes {
@@ -45,10 +46,17 @@ pub SceneProcesses is Processes {
     if @strays.get(pid) is some(stray) and stray.mark == mark { :marked } else { :unmarked }
   }
 
+  fn activity(self, id: ProcessId) -> Processes.activity {
+    if sim.should_fail("activity") { return :failed(io.error("/proc", :too_many)) }
+    if @paused.has(id.pid) { :paused } else { :running }
+  }
+
   fn signal(edit self, id: ProcessId, kind: unix.SignalKind) -> Processes.signal {
     if @unkillable?.id == id or sim.should_fail("signal") { return :refused }
+    if @strays.get(id.pid)?.stopped_by is some(:nothing) { return :refused }
+    if kind is :stop { @paused.add(id.pid) }
+    if kind is :cont { @paused.swap_remove(id.pid) }
     if @strays.get(id.pid)?.stopped_by is some(stopper) {
-      if stopper is :nothing { return :refused }
       if kind is :kill or (kind is :term and stopper is :term) { @strays.swap_remove(id.pid) }
       return :sent
     }

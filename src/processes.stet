@@ -32,6 +32,10 @@ pub port Processes {
   marking(pid: Pid, mark: Str) within forever
     -> marked | unmarked | gone | changing | failed(io.Error)
 
+  // It's paused if none of its threads can run, as when it has gone. It's blocked if one is in a
+  // wait that SIGSTOP can't interrupt, as for a disk.
+  activity(id: ProcessId) within forever -> paused | running | blocked | failed(io.Error)
+
   // Reaches only the process that has both this pid and this start time.
   signal(id: ProcessId, kind: unix.SignalKind) -> sent | gone | refused
 }
@@ -215,6 +219,15 @@ pub Linux is Processes {
     }
   }
 
+  fn activity(self, id: ProcessId) -> Processes.activity {
+    {
+      if @look(id.pid)?.id != id { return :paused }
+      read_activity(id.pid)
+    } catch e {
+      if Process.is_alive(id.pid) { :failed(e) } else { :paused }
+    }
+  }
+
   // The system checks the start time and sends the signal through one handle to the process.
   fn signal(self, id: ProcessId, kind: unix.SignalKind) -> Processes.signal {
     claim before ProcessControl.signal_exact(pid, start_time, sent) {
@@ -230,6 +243,19 @@ pub Linux is Processes {
       :failed(_) => :refused
     }
   }
+}
+
+fn read_activity(pid: Pid) -> Processes.activity fails io.Error {
+  var is_running = false
+  for thread in io.list_names("/proc/{pid}/task") {
+    path: Path = "/proc/{pid}/task/{thread}/stat"
+    stat = read_proc_file(path)
+    state = stat.cut_last(')').1?.words().first() else fail io.error(path, :invalid)
+    if state == "D" { return :blocked }
+    if state is not "T" | "t" | "Z" | "X" { is_running = true }
+  }
+
+  if is_running { :running } else { :paused }
 }
 
 // What a stat file says of the program in a thread's memory.

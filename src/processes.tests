@@ -136,3 +136,25 @@ test "the child of a process that went before it was read is found" {
   search = find_marked("m1")
   expect search.is_complete and search.found.map(process => process.id) == [job]
 }
+
+fn activity_of(states: Str) -> Processes.activity {
+  for at, state in states.words().list() {
+    Fs.files["/proc/77/task/{77 + at}/stat"] = copy stat_line("a) T (b", state).bytes
+  }
+
+  Processes.activity(job)
+}
+
+test "a process is paused only once none of its threads can run" {
+  (states, expected) = each<(Str, Processes.activity)>(
+    ("T", :paused),
+    ("Z t T", :paused),
+    ("S", :running),
+    ("T R", :running),
+    ("Z S", :running),
+    ("R D T", :blocked),
+  )
+
+  expect activity_of(states) == expected
+  expect Processes.activity(ProcessId { ..job, start_time: 23114 }) is :paused
+}

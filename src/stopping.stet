@@ -3,9 +3,12 @@
 // The job leads a session, but signaling a session or a group by its number could hit a stranger
 // who has been given that number. So each member is found, and signaled by pid and start time.
 // Those that have lost every tie to the job are found by the run's mark.
+part pausing
+
 import error
 import tasks
 import unix
+import ./generations
 import ./processes { Processes, Sighting }
 import ./records { ProcessId, Scope }
 
@@ -57,8 +60,7 @@ pub fn stop_job(job: ProcessId?, scope: Scope, grace: Duration, mark: Text? = no
   check_scope(scope)
   var members = gather(job, mark)
   if members.is_empty() and mark is none { return }
-  signal_all(members, :term)
-  signal_all(members, :cont)  // A stopped process can't act on SIGTERM.
+  signal_at_once(members, :term)
 
   // One empty survey isn't enough, since it misses a child that's forked just before an exit.
   began = Clock.monotonic()
@@ -89,7 +91,7 @@ pub fn stop_job(job: ProcessId?, scope: Scope, grace: Duration, mark: Text? = no
       fail error.other("some of the job's processes couldn't be killed")
     }
 
-    if waited >= grace { signal_all(members, :kill) }
+    if waited >= grace { signal_at_once(members, :kill) }
     _ = tasks.sleep(poll_interval)
   }
 }
@@ -321,9 +323,4 @@ fn members_among(everyone: [Sighting], known: [Member], witnesses: [Member]) -> 
 
 fn Member.leads_to(self, process: Sighting) -> Bool {
   process.parent == @seen.id.pid or (@is_relative and process.session == @seen.session)
-}
-
-// A member that can't be signaled mustn't spare the others. It's noticed when it doesn't go.
-fn signal_all(members: [Member], kind: unix.SignalKind) {
-  for member in members { _ = Processes.signal(member.seen.id, kind) }
 }

@@ -14,6 +14,7 @@ data Entry {
   awaits: Int? = none,  // It goes on to its next step once this pid has gone.
   has_job_control: Bool = false,  // It also does so if a child is paused.
   lag: u8 = 0,  // for how many calls it works on after SIGSTOP, as its other threads would
+  is_blocked: Bool = false,  // If so, it never pauses.
   pauses_in: Int? = none,
   is_paused: Bool = false,
   has_term: Bool = false,  // which it acts on once it's no longer paused
@@ -123,6 +124,14 @@ Table is Processes {
     if entry.mark == mark { :marked } else { :unmarked }
   }
 
+  fn activity(edit self, id: ProcessId) -> Processes.activity {
+    @play_next_event()
+    if sim.should_fail("activity") { return :failed(io.error("/proc", :too_many)) }
+    entry = @entries.get(id.pid) else return :paused
+    if entry.seen.id != id or entry.is_paused { return :paused }
+    if entry.is_blocked { :blocked } else { :running }
+  }
+
   fn signal(edit self, id: ProcessId, kind: unix.SignalKind) -> Processes.signal {
     @play_next_event()
     entry = copy @entries.get(id.pid) else return :gone
@@ -136,7 +145,7 @@ Table is Processes {
 
 fn Table.deliver(edit self, pid: Int, kind: unix.SignalKind) {
   edit entry = @entries[pid]
-  if kind is :stop and not entry.is_paused and entry.pauses_in is none {
+  if kind is :stop and not entry.is_paused and not entry.is_blocked and entry.pauses_in is none {
     entry.pauses_in = Int(entry.lag)
   }
 
@@ -426,4 +435,13 @@ test "whoever awaits whom, and in whatever order they're listed, nobody sees ano
   leader = add_workers(workers, ignores_term)
   stop_job(if is_leftover { none } else { leader }, here, 100ms, our_mark)
   expect Processes.set_off == [] and Processes.entries.is_empty()
+}
+
+test "a process that can't pause hardly delays the cancel" {
+  add_job()
+  Processes.fork(2, 3)
+  Processes.entries[2].is_blocked = true
+  began = Clock.monotonic()
+  stop_job(job, here, 30s)
+  expect pids_sent(:term).sorted() == [2, 3] and Clock.monotonic() - began < 300ms
 }
