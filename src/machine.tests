@@ -72,7 +72,13 @@ pub SceneProcesses is Processes {
     if @unkillable?.id.pid == pid { return @unkillable }
     if not Process.is_alive(pid) and not @strays.has(pid) { return none }
     if sim.should_fail("look") { fail io.error("/proc", :too_many) }
-    Sighting { id: ProcessId { pid, start_time: pid }, parent: 1, session: pid, has_exited: false }
+    Sighting {
+      id: ProcessId { pid, start_time: pid },
+      parent: 1,
+      group: pid,
+      session: pid,
+      has_exited: false,
+    }
   }
 }
 
@@ -133,7 +139,13 @@ pub fn headline() -> Text { copy run_command("status q3").stdout.cut('\n').0 }
 pub fn job_child() -> Sighting {
   pid = unix.first_child_pid + 99
   parent = receipt().job.pid
-  Sighting { id: ProcessId { pid, start_time: pid }, parent, session: parent, has_exited: false }
+  Sighting {
+    id: ProcessId { pid, start_time: pid },
+    parent,
+    group: parent,
+    session: parent,
+    has_exited: false,
+  }
 }
 
 // The scene never gets as far as this pid, or the next few.

@@ -18,8 +18,6 @@ type Pause { deadline: MonotonicTime, stopped: Set<ProcessId> = Set() }
 fn signal_at_once(members: [Member], kind: unix.SignalKind) {
   var pause = Pause { deadline: Clock.monotonic() + pause_wait }
 
-  // A shell with job control takes a paused child for a step that's over. So parents are paused
-  // before their children, and resumed after them.
   eldest_first = generations.of(members.map(member => member.seen))
   for generation in eldest_first { pause.add(generation) }
 

@@ -5,7 +5,7 @@ import unix
 import ./records { Pid, ProcessId, Scope, mark_variable }
 
 // A process as it was at one moment. One that has exited is seen until its parent collects it.
-pub data Sighting { id: ProcessId, parent: Int, session: Int, has_exited: Bool }
+pub data Sighting { id: ProcessId, parent: Int, group: Int, session: Int, has_exited: Bool }
 
 // Whether a process is still at work. If /proc hides the one that has its pid, there's no telling.
 pub type Presence = alive | gone | hidden
@@ -334,7 +334,7 @@ fn read_proc_file(path: Path) -> List<u8> {
 fn parse_stat(stat: [u8]) -> Sighting? {
   (before, after_name) = stat.cut_last(')')
   fields = (try after_name).words().list()
-  [state, parent, _, session, ..] = fields else return none
+  [state, parent, group, session, ..] = fields else return none
   thread_count = try (try fields.get(17)).to_int()
   start_time = try (try fields.get(19)).to_int()
   pid = try Pid.of(try before.cut(' ').0.to_int())
@@ -342,6 +342,7 @@ fn parse_stat(stat: [u8]) -> Sighting? {
   Sighting {
     id: ProcessId { pid, start_time },
     parent: try parent.to_int(),
+    group: try group.to_int(),
     session: try session.to_int(),
     // A process whose first thread has ended shows as a zombie while its other threads work on.
     has_exited: (state == "Z" or state == "X") and thread_count <= 1,

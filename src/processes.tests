@@ -19,7 +19,7 @@ with Fs, Disk, FileInfo, FileControl = proc_files(),
   Processes = Linux {}
 
 test "a process can't disguise itself by its name" (name: Text) {
-  expected = Sighting { id: job, parent: 70, session: 72, has_exited: false }
+  expected = Sighting { id: job, parent: 70, group: 71, session: 72, has_exited: false }
   expect parse_stat(stat_line(name)) == expected
   expect parse_stat(stat_line("{name}) Z 1 1 (")) == expected
 }

@@ -51,7 +51,14 @@ fn Table.add(
 ) {
   if @entries.any((used, entry) => used == pid or entry.seen.session == pid) { return }
   @tick += 1
-  seen = Sighting { id: ProcessId { pid, start_time: @tick }, parent, session, has_exited: false }
+  seen = Sighting {
+    id: ProcessId { pid, start_time: @tick },
+    parent,
+    group: session,
+    session,
+    has_exited: false,
+  }
+
   @entries[pid] = Entry { seen, is_ours, ignores_term, mark }
 }
 

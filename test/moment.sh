@@ -42,3 +42,10 @@ expect_canceled stubborn up
 # A shell with job control goes on to its next step even if the last one is only paused.
 later start controlled bash -c 'set -m; sh -c "for i in \$(seq 64); do sleep 50 & done; echo up; wait"; echo second step began'
 expect_canceled controlled up
+
+# Linux hangs up on a group that has a paused process when its last tie to the session is cut. This
+# worker has lost its parent, and is in a group of its own. It still gets to clean up.
+echo 'trap "echo cleaned up; exit" TERM; sleep 50 & sleep 0.1; echo up; wait' > worker
+echo 'import os; os.setpgrp(); os.system("sh worker &"); os.execvp("sleep", ["sleep", "50"])' > group.py
+later start grouped sh -c 'for i in $(seq 200); do sleep 50 & done; (python3 group.py; :) & wait'
+expect_canceled grouped 'up cleaned up'
