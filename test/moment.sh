@@ -49,3 +49,21 @@ echo 'trap "echo cleaned up; exit" TERM; sleep 50 & sleep 0.1; echo up; wait' > 
 echo 'import os; os.setpgrp(); os.system("sh worker &"); os.execvp("sleep", ["sleep", "50"])' > group.py
 later start grouped sh -c 'for i in $(seq 200); do sleep 50 & done; (python3 group.py; :) & wait'
 expect_canceled grouped 'up cleaned up'
+
+# A step that starts just as the cancel lands is told to stop too. Each says in its file whether
+# it's at work. The job's own cleanup command is left to finish, and then it counts them.
+cat > steps <<'SCRIPT'
+mkdir "$1.steps" && cd "$1.steps"
+step='trap "echo idle > step.$$; exit" TERM; echo working > step.$$; sleep 4 & wait; echo idle > step.$$'
+for i in $(seq 200); do sleep 20 & done
+for i in $(seq 1500); do sh -c "$step" & sleep 0.002; done &
+trap 'sh -c "sleep 2 && echo cleaned up"; echo "$(grep -l working step.* | wc -l) at work"; exit 3' TERM
+sleep 0.1
+echo up
+wait
+SCRIPT
+
+for n in 1 2 3; do
+  later start --grace 20s steps$n sh steps steps$n
+  expect_canceled steps$n 'up cleaned up 0 at work'
+done
