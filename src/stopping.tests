@@ -16,6 +16,7 @@ data Entry {
   lag: u8 = 0,  // for how many calls it works on after SIGSTOP, as its other threads would
   is_blocked: Bool = false,  // If so, it never pauses.
   pauses_in: Int? = none,
+  starts_step_at: Int? = none,  // the number of a call, or the first after it that finds it running
   is_paused: Bool = false,
   has_term: Bool = false,  // which it acts on once it's no longer paused
 }
@@ -36,7 +37,9 @@ shared type Table {
   hidden_pid: Int? = none,
   changing_pid: Int? = none,
   received: List<(Entry, unix.SignalKind)> = [],
-  set_off: List<Int> = [],  // those who acted on what was done to another
+  call_count: Int = 0,
+  early_steps: List<Int> = [],  // those that were started before their parent was told to stop
+  set_off: List<Int> = [],      // those who acted on what was done to another
 }
 
 // As in Linux, a pid isn't free while a session still goes by it.
@@ -84,8 +87,24 @@ fn Table.pause(edit self, pid: Int) {
   }
 }
 
+// A step's pid is 100 more than its parent's. Each early one starts another, up to a point.
+fn Table.start_step(edit self, parent: Int) {
+  @entries[parent].starts_step_at = none
+  @fork(parent, parent + 100)
+  if @received.any(((entry, kind)) => entry.seen.id.pid == parent and kind is :term) { return }
+  @early_steps.push(parent + 100)
+  if parent < 200 { @entries[parent + 100].starts_step_at = @call_count * 5 / 4 }
+}
+
 fn Table.play_next_event(edit self) {
+  @call_count += 1
   for pid in @entries.keys() {
+    if not @entries[pid].is_paused
+        and @entries[pid].starts_step_at is some(at)
+        and at <= @call_count {
+      @start_step(pid)
+    }
+
     calls = @entries[pid].pauses_in else continue
     if calls == 0 { @pause(pid) } else { @entries[pid].pauses_in = calls - 1 }
   }
@@ -413,6 +432,7 @@ data Worker {
   awaits: u8,
   has_job_control: Bool,
   lag: u8,
+  starts_step_at: u8,
   rank: u8,  // This decides where /proc lists it.
 }
 
@@ -451,4 +471,20 @@ test "a process that can't pause hardly delays the cancel" {
   began = Clock.monotonic()
   stop_job(job, here, 30s)
   expect pids_sent(:term).sorted() == [2, 3] and Clock.monotonic() - began < 300ms
+}
+
+test "each process that was started before the job was told to stop gets one SIGTERM, and no other" (
+  workers: Workers,
+  ignores_term: Bool,
+  is_leftover: Bool,
+) {
+  leader = add_workers(workers, ignores_term)
+  first_pids = Processes.entries.keys()
+  for at, worker in workers {
+    Processes.entries[10 + at].starts_step_at = Int(worker.starts_step_at)
+  }
+
+  stop_job(if is_leftover { none } else { leader }, here, 1s, our_mark)
+  expect pids_sent(:term).sorted() == (first_pids + Processes.early_steps).sorted()
+  expect Processes.set_off == [] and Processes.entries.is_empty()
 }
