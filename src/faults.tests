@@ -59,7 +59,7 @@ test "whatever fails during a cancel, the run isn't a success, and a second canc
 test "a keeper that loses /proc once it has sent SIGTERM warns of survivors" {
   on_machine(() => {
     start_job("say=one sleep=86400")
-    first = simulate(replay: "outage(Processes.pids, 4, 300s)", () => run_command("cancel q3"))
+    first = simulate(replay: "outage(Processes.pids, 6, 300s)", () => run_command("cancel q3"))
     expect first.exit_code == 2
     second = run_command("cancel q3")
     expect second.exit_code == 1 and second.stdout.contains("may still be running")

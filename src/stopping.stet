@@ -60,7 +60,7 @@ pub fn stop_job(job: ProcessId?, scope: Scope, grace: Duration, mark: Text? = no
   check_scope(scope)
   var members = gather(job, mark)
   if members.is_empty() and mark is none { return }
-  signal_at_once(members, :term)
+  members = signal_at_once(members, mark, :term)
 
   // One empty survey isn't enough, since it misses a child that's forked just before an exit.
   began = Clock.monotonic()
@@ -91,7 +91,10 @@ pub fn stop_job(job: ProcessId?, scope: Scope, grace: Duration, mark: Text? = no
       fail error.other("some of the job's processes couldn't be killed")
     }
 
-    if waited >= grace { signal_at_once(members, :kill) }
+    if waited >= grace and members.any(member => not member.seen.has_exited) {
+      members = signal_at_once(members, mark, :kill)
+    }
+
     _ = tasks.sleep(poll_interval)
   }
 }
@@ -135,10 +138,9 @@ fn gather(job: ProcessId?, mark: Text?) -> List<Member> {
   while young_surveys < max_young_surveys {
     invariant accounts_for_all(members, job)
 
-    known = Set.of(members.map(member => member.standing()))
     found = survey(members, mark)
+    news = found.news(members)
     members = found.members
-    news = members.filter(member => not known.has(member.standing()))
     if news.is_empty() and found.is_complete { break }
     if not news.any(member => elders.has(member.seen.id)) { young_surveys += 1 }
   }
@@ -151,6 +153,11 @@ fn Member.standing(self) -> (ProcessId, Int, Bool) { (@seen.id, @seen.session, @
 
 // It's complete unless the search for the mark wasn't.
 data Survey { members: List<Member>, is_complete: Bool }
+
+fn Survey.news(self, known: [Member]) -> List<Member> {
+  standings = Set.of(known.map(member => member.standing()))
+  @members.filter(member => not standings.has(member.standing()))
+}
 
 // Returns the known members that are still there, those that they lead to, and all that are marked.
 fn survey(known: [Member], mark: Text?) -> Survey {
