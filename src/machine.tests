@@ -51,6 +51,11 @@ pub SceneProcesses is Processes {
     if @paused.has(id.pid) { :paused } else { :running }
   }
 
+  fn masks_term(self, _pid: Pid) -> Bool fails io.Error {
+    if sim.should_fail("masks_term") { fail io.error("/proc", :too_many) }
+    false
+  }
+
   fn signal(edit self, id: ProcessId, kind: unix.SignalKind) -> Processes.signal {
     if @unkillable?.id == id or sim.should_fail("signal") { return :refused }
     if @strays.get(id.pid)?.stopped_by is some(:nothing) { return :refused }

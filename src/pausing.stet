@@ -8,19 +8,16 @@ part of stopping
 // How long the whole job gets to pause. One that's slower can't do much, with SIGSTOP waiting.
 const pause_wait = 5s
 
-// A process that's blocked may stay so for long, or until one that's paused has been resumed.
-const blocked_wait = 100ms
+// How long a process gets to come out of a wait that blocks it, or to unmask SIGTERM. It may never.
+const brief_wait = 100ms
 
 const pause_poll_interval = 1ms
 
 // A process that can't be paused may keep starting others.
 const max_paused_surveys = 32
 
-type Pause {
-  deadline: MonotonicTime,
-  stopped: Set<ProcessId> = Set(),   // those that have been sent SIGSTOP
-  given_up: Set<ProcessId> = Set(),  // those that aren't waited for any more
-}
+type Stage = running | pausing | paused | given_up
+type Pause { deadline: MonotonicTime, stages: Map<ProcessId, Stage> = Map() }
 
 // Signals the known members, and any that they've started since. Returns them all.
 fn signal_at_once(known: [Member], mark: Text?, kind: unix.SignalKind) -> List<Member> {
@@ -58,7 +55,7 @@ fn Pause.add(edit self, members: [Member]) -> Bool {
   var was_moving = false
   for generation in generations.of(members.map(member => member.seen)) {
     began = Clock.monotonic()
-    var moving = generation.map(process => process.id)
+    var moving = generation.filter(process => not process.has_exited).map(process => process.id)
     loop {
       waited = Clock.monotonic() - began
       moving = moving.filter(id => @urge(id, waited))
@@ -71,15 +68,29 @@ fn Pause.add(edit self, members: [Member]) -> Bool {
   was_moving
 }
 
-// Sends SIGSTOP, and returns true, unless the process has paused or has been given up on. It's sent
-// afresh each time, since the process may have been resumed by one that isn't paused yet.
+// Returns true unless the process has paused, or has been given up on. SIGSTOP is sent afresh each
+// time, since the process may have been resumed by one that isn't paused yet.
 fn Pause.urge(edit self, id: ProcessId, waited: Duration) -> Bool {
-  if @given_up.has(id) { return false }
+  stage = @stages.get(id) else :running
+  if stage is :given_up { return false }
   activity = Processes.activity(id)
-  if activity is :paused and @stopped.has(id) { return false }
+  is_early = waited < brief_wait and not @is_overdue()
 
-  @stopped.add(id)
-  has_time = not @is_overdue() and (activity is :running or waited < blocked_wait)
-  if Processes.signal(id, :stop) is not :sent or not has_time { @given_up.add(id) }
+  // A shell masks SIGTERM just before it starts a step. If it were paused there, it would still
+  // start that step when it's resumed.
+  if stage is not :paused and is_early and (Processes.masks_term(id.pid) catch _ { false }) {
+    if stage is :pausing { _ = Processes.signal(id, :cont) }
+    @stages[id] = :running
+    return true
+  }
+
+  if stage is not :running and activity is :paused {
+    @stages[id] = :paused
+    return false
+  }
+
+  has_time = is_early or (activity is :running and not @is_overdue())
+  is_sent = Processes.signal(id, :stop) is :sent
+  @stages[id] = if is_sent and has_time { :pausing } else { :given_up }
   true
 }

@@ -36,6 +36,9 @@ pub port Processes {
   // wait that SIGSTOP can't interrupt, as for a disk.
   activity(id: ProcessId) within forever -> paused | running | blocked | failed(io.Error)
 
+  // Whether the process with this pid has SIGTERM masked, so that it wouldn't act on one yet.
+  masks_term(pid: Pid) -> Bool fails io.Error
+
   // Reaches only the process that has both this pid and this start time.
   signal(id: ProcessId, kind: unix.SignalKind) -> sent | gone | refused
 }
@@ -228,6 +231,12 @@ pub Linux is Processes {
     }
   }
 
+  fn masks_term(self, pid: Pid) -> Bool fails io.Error {
+    path: Path = "/proc/{pid}/stat"
+    mask = parse_signal_mask(read_proc_file(path)) else fail io.error(path, :invalid)
+    (mask & (1 << (unix.SignalKind.term.number - 1))) != 0
+  }
+
   // The system checks the start time and sends the signal through one handle to the process.
   fn signal(self, id: ProcessId, kind: unix.SignalKind) -> Processes.signal {
     claim before ProcessControl.signal_exact(pid, start_time, sent) {
@@ -256,6 +265,10 @@ fn read_activity(pid: Pid) -> Processes.activity fails io.Error {
   }
 
   if is_running { :running } else { :paused }
+}
+
+fn parse_signal_mask(stat: [u8]) -> u64? {
+  (try (try stat.cut_last(')').1).words().get(29)).to_u64()
 }
 
 // What a stat file says of the program in a thread's memory.

@@ -76,10 +76,10 @@ test "a read that stops early isn't taken for another boot" {
 }
 
 // A whole line, as Linux writes it.
-fn long_stat(memory: Int = 4059136, code_start: Int = 9433) -> List<u8> {
+fn long_stat(memory: Int = 4059136, code_start: Int = 9433, signal_mask: Int = 0) -> List<u8> {
   concat([
     "77 (sleep) S 70 71 72 0 -1 4194304 421 0 1 0 0 0 0 0 20 0 1 0 23115 {memory} 729 ",
-    "18446744073709551615 {code_start} 9500 1407 0 0 0 0 0 0 1 0 0 17 1 0 0 0 0 0 ",
+    "18446744073709551615 {code_start} 9500 1407 0 0 0 {signal_mask} 0 0 1 0 0 17 1 0 0 0 0 0 ",
     "9600 9700 9800 1410 1420 1420 1490 0\n",
   ])
 }
@@ -157,4 +157,10 @@ test "a process is paused only once none of its threads can run" {
 
   expect activity_of(states) == expected
   expect Processes.activity(ProcessId { ..job, start_time: 23114 }) is :paused
+}
+
+test "SIGTERM is told from the other signals in a mask" {
+  (mask, expected) = each((0, false), (16384, true), (2147483647, true), (2147467263, false))
+  Fs.files["/proc/77/stat"] = long_stat(signal_mask: mask)
+  expect Processes.masks_term(77) == expected
 }

@@ -17,6 +17,8 @@ data Entry {
   is_blocked: Bool = false,  // If so, it never pauses.
   pauses_in: Int? = none,
   starts_step_at: Int? = none,  // the number of a call, or the first after it that finds it running
+  is_shell: Bool = false,       // If so, it masks SIGTERM for a few calls before that step.
+  masks_term: Bool = false,
   is_paused: Bool = false,
   has_term: Bool = false,  // which it acts on once it's no longer paused
 }
@@ -90,22 +92,32 @@ fn Table.pause(edit self, pid: Int) {
 // A step's pid is 100 more than its parent's. Each early one starts another, up to a point.
 fn Table.start_step(edit self, parent: Int) {
   @entries[parent].starts_step_at = none
+  @entries[parent].masks_term = false
   @fork(parent, parent + 100)
   if @received.any(((entry, kind)) => entry.seen.id.pid == parent and kind is :term) { return }
   @early_steps.push(parent + 100)
   if parent < 200 { @entries[parent + 100].starts_step_at = @call_count * 5 / 4 }
 }
 
+fn Table.work(edit self, pid: Int) {
+  edit entry = @entries[pid]
+  at = entry.starts_step_at else return
+  if @call_count < at { return }
+  if entry.is_shell and not entry.masks_term {
+    entry.masks_term = true
+    entry.starts_step_at = @call_count + 8
+    return
+  }
+
+  @start_step(pid)
+  if @entries[pid].has_term { @remove(pid) }
+}
+
 fn Table.play_next_event(edit self) {
   @call_count += 1
   for pid in @entries.keys() {
-    if not @entries[pid].is_paused
-        and @entries[pid].starts_step_at is some(at)
-        and at <= @call_count {
-      @start_step(pid)
-    }
-
-    calls = @entries[pid].pauses_in else continue
+    if not @entries[pid].is_paused { @work(pid) }
+    calls = @entries.get(pid)?.pauses_in else continue
     if calls == 0 { @pause(pid) } else { @entries[pid].pauses_in = calls - 1 }
   }
 
@@ -158,6 +170,12 @@ Table is Processes {
     if entry.is_blocked { :blocked } else { :running }
   }
 
+  fn masks_term(edit self, pid: Pid) -> Bool fails io.Error {
+    @play_next_event()
+    if sim.should_fail("masks_term") { fail io.error("/proc", :too_many) }
+    @entries.get(pid)?.masks_term == true
+  }
+
   fn signal(edit self, id: ProcessId, kind: unix.SignalKind) -> Processes.signal {
     @play_next_event()
     entry = copy @entries.get(id.pid) else return :gone
@@ -181,7 +199,9 @@ fn Table.deliver(edit self, pid: Int, kind: unix.SignalKind) {
   }
 
   if kind is :term and not entry.ignores_term { entry.has_term = true }
-  if kind is :kill or (entry.has_term and not entry.is_paused) { @remove(pid) }
+  if kind is :kill or (entry.has_term and not entry.is_paused and not entry.masks_term) {
+    @remove(pid)
+  }
 }
 
 with Processes = Table {}
@@ -487,4 +507,22 @@ test "each process that was started before the job was told to stop gets one SIG
   stop_job(if is_leftover { none } else { leader }, here, 1s, our_mark)
   expect pids_sent(:term).sorted() == (first_pids + Processes.early_steps).sorted()
   expect Processes.set_off == [] and Processes.entries.is_empty()
+}
+
+test "a shell that's about to start a step either doesn't, or the step gets SIGTERM" {
+  add_job()
+  Processes.entries[2].is_shell = true
+  moment = each(0..40)
+  Processes.entries[2].starts_step_at = moment
+  stop_job(job, here, 1s)
+  expect pids_sent(:kill) == [] and Processes.entries.is_empty()
+}
+
+test "a process that always masks SIGTERM hardly delays the cancel" {
+  add_job()
+  Processes.fork(2, 3)
+  Processes.entries[2].masks_term = true
+  began = Clock.monotonic()
+  stop_job(job, here, 0s)
+  expect pids_sent(:term).sorted() == [2, 3] and Clock.monotonic() - began < 500ms
 }
