@@ -3,11 +3,12 @@ import cli
 import error
 import io
 import ./following
+import ./interrupts
 import ./keeper
 import ./lines { LineCount }
 import ./processes
 import ./reading
-import ./records { Ending, Receipt }
+import ./records { Ending, ProcessId }
 import ./reports
 import ./runs { Run }
 import ./sizes { OutputLimit }
@@ -192,7 +193,7 @@ fn stop_run(run: Run) -> states.State {
     stopping.ask_keeper(receipt.keeper, receipt.scope)
 
     // A keeper that has collected its job only tries to save the ending, which may take long.
-    if receipt.mark is not none and processes.find(receipt.job) is none { stop_leftovers(receipt) }
+    if receipt.mark is not none and processes.find(receipt.job) is none { stop_leftovers(run) }
     patience = receipt.grace + stopping.kill_wait + keeper.drain_wait + ending_wait
     _ = run.wait_while(patience, now => now is :running)
   }
@@ -200,12 +201,12 @@ fn stop_run(run: Run) -> states.State {
   // The keeper may have died long ago, or just now.
   state = run.state()
   if state is :orphaned {
-    stopping.stop_job(receipt.job, receipt.scope, receipt.grace, receipt.mark)
+    stop_processes(run, receipt.job)
     return run.state()
   }
 
   // Even a keeper that was asked may have ended the run before it read the request.
-  if state is :finished(_) | :abandoned { stop_leftovers(receipt) }
+  if state is :finished(_) | :abandoned { stop_leftovers(run) }
   if state is :running
       and receipt.mark is some(mark)
       and stopping.has_survivors(receipt.job, mark) {
@@ -215,10 +216,16 @@ fn stop_run(run: Run) -> states.State {
   state
 }
 
-fn stop_leftovers(receipt: Receipt) {
-  if processes.current_scope() == receipt.scope {
-    stopping.stop_job(none, receipt.scope, receipt.grace, receipt.mark)
-  }
+fn stop_leftovers(run: Run) {
+  if processes.current_scope() == run.receipt.scope { stop_processes(run, none) }
+}
+
+// Does what a keeper would.
+fn stop_processes(run: Run, job: ProcessId?) {
+  receipt = run.receipt
+  interrupts.cancel_and_exit(
+    () => stopping.stop_job(job, receipt.scope, receipt.grace, receipt.mark)
+  )
 }
 
 // The command may follow a `--`.

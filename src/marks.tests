@@ -53,7 +53,7 @@ test "a cancel stops just the run's own strays, and exits with 0 exactly if none
 
     if strays.has((:this_run, :nothing)) {
       expect report.exit_code == if stage is :running { 1 } else { 2 }
-      expect report.stderr.contains("couldn't be killed")
+      expect report.stderr.contains("later: some of the job's processes couldn't be killed\n")
     } else {
       expect report.exit_code == 0
     }

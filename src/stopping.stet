@@ -28,6 +28,7 @@ data Member { seen: Sighting, is_relative: Bool }
 
 // Sends SIGTERM, and SIGKILL to whatever is left after the grace period. Fails if any survive.
 // `job` is none if it's known to have ended, and `mark` if the receipt is too old to have one.
+// If this task is canceled, it gives up, but never while it has the processes paused.
 pub fn stop_job(job: ProcessId?, scope: Scope, grace: Duration, mark: Text? = none) {
   claim before Processes.signal(_, _) {
     any processes.current_scope() returned current { current == scope }
@@ -60,7 +61,7 @@ pub fn stop_job(job: ProcessId?, scope: Scope, grace: Duration, mark: Text? = no
   check_scope(scope)
   var members = gather(job, mark)
   if members.is_empty() and mark is none { return }
-  members = signal_at_once(members, mark, :term)
+  members = tasks.uncanceled(forever, () => signal_at_once(members, mark, :term))
 
   // One empty survey isn't enough, since it misses a child that's forked just before an exit.
   began = Clock.monotonic()
@@ -92,10 +93,10 @@ pub fn stop_job(job: ProcessId?, scope: Scope, grace: Duration, mark: Text? = no
     }
 
     if waited >= grace and members.any(member => not member.seen.has_exited) {
-      members = signal_at_once(members, mark, :kill)
+      members = tasks.uncanceled(forever, () => signal_at_once(members, mark, :kill))
     }
 
-    _ = tasks.sleep(poll_interval)
+    if tasks.sleep(poll_interval) is not :woke { fail error.other("the cancel was interrupted") }
   }
 }
 

@@ -526,3 +526,12 @@ test "a process that always masks SIGTERM hardly delays the cancel" {
   stop_job(job, here, 0s)
   expect pids_sent(:term).sorted() == [2, 3] and Clock.monotonic() - began < 500ms
 }
+
+test "whenever a stop is interrupted, it leaves nothing paused, and tells all to stop or none" {
+  add_job(ignores_term: true)
+  for pid in 3..=5 { Processes.fork(pid - 1, pid) }
+  delay = Duration.from_ms(each(0..90))
+  tasks.cancel_when(() => stop_job(job, here, 50ms), () => { _ = tasks.sleep(delay) }) catch _ {}
+  expect Processes.entries.all((_, entry) => not entry.is_paused and entry.pauses_in is none)
+  expect pids_sent(:term).size is 0 | 4
+}

@@ -67,3 +67,30 @@ for n in 1 2 3; do
   later start --grace 20s steps$n sh steps steps$n
   expect_canceled steps$n 'up cleaned up 0 at work'
 done
+
+# A cancel that's interrupted while it has the processes paused doesn't leave them so.
+cat > interrupt.py <<'PYTHON'
+import os, signal, subprocess, sys, time
+run, name = sys.argv[1:]
+pids = open(f"{run}.pids").read().split()
+def is_paused(pid):
+    try: return open(f"/proc/{pid}/stat").read().rsplit(")")[-1].split()[0] == "T"
+    except OSError: return False
+number = getattr(signal, name)
+signal.signal(number, signal.SIG_DFL)
+cancel = subprocess.Popen([os.environ["PROGRAM"], "cancel", run])
+deadline = time.time() + 10
+while not is_paused(pids[0]) and time.time() < deadline: pass
+cancel.send_signal(number)
+assert cancel.wait(10) == -number, cancel.returncode
+assert not any(map(is_paused, pids)), "some were left paused"
+for pid in pids: os.kill(int(pid), signal.SIGKILL)
+PYTHON
+
+echo 'trap "" TERM; { echo $$; for i in $(seq 200); do sleep 50 & echo $!; done; } > $1.pids; wait' > crowd
+for signal in SIGINT SIGTERM SIGHUP; do
+  later start --grace 40s $signal sh -c 'sh crowd $0 > /dev/null 2>&1 &' $signal
+  expect_exit 0 later wait $signal
+  eventually has_lines $signal.pids 201
+  python3 interrupt.py $signal $signal
+done
