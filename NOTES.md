@@ -42,6 +42,7 @@
 - Each process that the job had started before it was told to stop gets one SIGTERM. One that it starts afterwards, as from a trap, gets none, and has the rest of the grace period.
 - A cancel pauses the processes with SIGSTOP, parents first, and searches until there are no more. Then it signals them all, and then resumes them, children first. It does so for SIGKILL as well as for SIGTERM. It waits 5 seconds in all for them to pause, but only a tenth of a second for one that's blocked, as on a disk. One that has SIGTERM masked gets as long to unmask it first. Then it goes on with those that it has found.
 - A cancel leaves nothing paused, even if SIGINT, SIGTERM, SIGHUP or SIGQUIT ends the command. If whoever is pausing the processes is suspended or killed outright just then, they stay paused until it goes on, or until the next cancel.
+- Cancels that stop a run's processes themselves, with no keeper, take turns, by a lock on the run's folder. One that can't get its turn within the grace period and 10 seconds goes ahead anyway.
 - Marked processes are stopped whether the run is running, orphaned, abandoned or finished, but only in the receipt's boot and container. A succeeded run whose leftovers are canceled has still succeeded. A run with an older receipt has no mark, so once it's abandoned or finished, a cancel stops nothing.
 - A cancel misses a process that /proc hides, and an unmarked one that nothing leads to, even if that's because it was forked just as its parent died. If such a process holds the output open, the keeper gives up on it after 5 seconds.
 - If a process can't be stopped, or the search fails, `cancel` says so. It exits with 1 where the ending warns of survivors, and otherwise with 2. A search also fails if processes come and go too fast for it to read them all, until 10 seconds after the grace period.

@@ -23,6 +23,7 @@ pub shared type SceneProcesses {
   pub unkillable: Sighting? = none,  // one that has changed its user, say
   pub strays: Map<Int, Stray> = Map(),
   pub paused: Set<Int> = Set(),
+  pub terminated: List<Int> = [],  // an entry for each SIGTERM
 }
 
 pub SceneProcesses is Processes {
@@ -59,6 +60,7 @@ pub SceneProcesses is Processes {
   fn signal(edit self, id: ProcessId, kind: unix.SignalKind) -> Processes.signal {
     if @unkillable?.id == id or sim.should_fail("signal") { return :refused }
     if @strays.get(id.pid)?.stopped_by is some(:nothing) { return :refused }
+    if kind is :term { @terminated.push(id.pid) }
     if kind is :stop { @paused.add(id.pid) }
     if kind is :cont { @paused.swap_remove(id.pid) }
     if @strays.get(id.pid)?.stopped_by is some(stopper) {

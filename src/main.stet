@@ -220,9 +220,12 @@ fn stop_leftovers(run: Run) {
   if processes.current_scope() == run.receipt.scope { stop_processes(run, none) }
 }
 
-// Does what a keeper would.
+// Does what a keeper would. Cancels take turns, or one could resume what another has paused, and
+// two that have the run's mark could pause each other for good. But it's better to go out of turn
+// than not to stop the job.
 fn stop_processes(run: Run, job: ProcessId?) {
   receipt = run.receipt
+  _turn: io.Lock? = run.folder.lock(receipt.grace + stopping.kill_wait) catch _ { none }
   interrupts.cancel_and_exit(
     () => stopping.stop_job(job, receipt.scope, receipt.grace, receipt.mark)
   )

@@ -62,12 +62,26 @@ test "a cancel stops just the run's own strays, and exits with 0 exactly if none
   })
 }
 
-test "several cancels at once all succeed" {
+test "several cancels at once all succeed, and a process gets one SIGTERM between them" {
   on_machine(() => {
     start_run(each(Stage.all))
     add_stray(:this_run, :kill)
     expect tasks.map_index(3, _ => run_command("cancel q3").exit_code) == [0, 0, 0]
     expect Processes.strays.is_empty()
+    expect Processes.terminated.count(pid => pid == first_stray_pid) == 1
+  })
+}
+
+test "a cancel that's suspended doesn't keep another from stopping the leftovers" {
+  on_machine(() => {
+    start_run(:finished)
+    add_stray(:this_run, :kill)
+    first = start_command("cancel q3")
+    wait(1s)
+    first.signal(:stop)
+    expect run_command("cancel q3").exit_code == 0 and Processes.strays.is_empty()
+    first.signal(:cont)
+    expect first.wait_for_exit(1s) == 0
   })
 }
 
