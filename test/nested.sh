@@ -1,0 +1,58 @@
+#!/bin/sh
+# Cancels real jobs that are in the middle of starting runs of their own.
+set -eu
+. "$(dirname "$0")/helpers.sh"
+
+# Starts a run, and holds its start up for half a second, as a busy disk would. The inner job waits
+# for the file `release`.
+cat > slow_start.py <<'PYTHON'
+import os, signal, subprocess, sys, time
+run, await_file = sys.argv[1:]
+start = subprocess.Popen([os.environ["PROGRAM"], "start", run, "sh", "-c", f"{await_file}; echo done", "release"])
+while not os.path.exists(f"{run}/keeper.lock") and start.poll() is None: pass
+start.send_signal(signal.SIGSTOP)
+open(f"{run}.held", "w").close()
+time.sleep(0.5)
+start.send_signal(signal.SIGCONT)
+print(start.wait(), file=open(f"{run}.code", "w"))
+PYTHON
+
+# The job `sh trapper RUN` starts that run from its trap.
+export await_file
+cat > trapper <<'SCRIPT'
+trap 'python3 slow_start.py $1 "$await_file"; exit' TERM
+sleep 60 &
+touch $1.ready
+wait
+SCRIPT
+
+later start --grace 10s kept sh trapper of_kept
+later start --grace 10s orphan sh -c 'exec sh trapper of_orphan > /dev/null 2>&1'
+later start --grace 10s leftover sh -c 'sh trapper of_leftover > /dev/null 2>&1 &'
+eventually test -e of_kept.ready -a -e of_orphan.ready -a -e of_leftover.ready
+kill -KILL "$(pid_of orphan keeper)"
+eventually has_state orphan orphaned
+expect_exit 0 later wait leftover
+for run in kept orphan leftover; do expect_exit 0 later cancel $run; done
+
+# This start is already under way when SIGTERM comes, and ignores it.
+later start --grace 10s deaf sh -c 'trap "" TERM; python3 slow_start.py of_deaf "$await_file"'
+eventually test -e of_deaf.held
+expect_exit 0 later cancel deaf
+
+# A keeper that one of the job's processes has adopted is canceled with it.
+later start --grace 1s adopter python3 -c '
+import ctypes, os, time
+ctypes.CDLL(None).prctl(36, 1, 0, 0, 0)  # PR_SET_CHILD_SUBREAPER
+os.system("\"$PROGRAM\" start adopted sleep 60 && touch adopted.ready")
+time.sleep(60)'
+eventually test -e adopted.ready
+expect_exit 0 later cancel adopter
+! is_running "$(pid_of adopted job)" || fail "the adopted run was spared"
+
+touch release
+for run in of_kept of_orphan of_leftover of_deaf; do
+  [ "$(cat $run.code)" = 0 ] || fail "the start of $run failed"
+  expect_exit 0 later wait $run
+  expect_text $run/output done
+done
