@@ -19,6 +19,7 @@ data Entry {
   starts_step_at: Int? = none,  // the number of a call, or the first after it that finds it running
   is_shell: Bool = false,       // If so, it masks SIGTERM for a few calls before that step.
   masks_term: Bool = false,
+  launcher: Int? = none,  // If it's a keeper, this pid started it.
   is_paused: Bool = false,
   has_term: Bool = false,  // which it acts on once it's no longer paused
 }
@@ -31,6 +32,13 @@ type Event =
   | stranger(FewPids)
   | strangers_take_over(FewPids)  // It exits, and a stranger with a child gets its pid if it can.
 
+// What the job's `later start` does, in order.
+type StartStep = launch | fork_keeper | leave_session | become_keeper | fork_job | succeed
+
+const launcher_pid = 20
+const inner_keeper_pid = 21
+const inner_job_pid = 22
+
 shared type Table {
   entries: Map<Int, Entry> = Map(),
   events: List<Event> = [],
@@ -40,6 +48,8 @@ shared type Table {
   changing_pid: Int? = none,
   received: List<(Entry, unix.SignalKind)> = [],
   call_count: Int = 0,
+  start_steps: List<(StartStep, Int)> = [],  // what's left of a start, and the calls before each
+  has_started: Bool = false,
   early_steps: List<Int> = [],  // those that were started before their parent was told to stop
   set_off: List<Int> = [],      // those who acted on what was done to another
 }
@@ -113,8 +123,40 @@ fn Table.work(edit self, pid: Int) {
   if @entries[pid].has_term { @remove(pid) }
 }
 
+fn Table.advance_start(edit self) {
+  (step, delay) = @start_steps.first() else return
+  if delay > 0 {
+    @start_steps[0].1 -= 1
+    return
+  }
+
+  actor = match step {
+    :launch => 2
+    :fork_keeper | :succeed => launcher_pid
+    :leave_session | :become_keeper | :fork_job => inner_keeper_pid
+  }
+
+  if @entries.get(actor)?.is_paused != false { return }
+  @start_steps.remove(0)
+  match step {
+    :launch => @fork(actor, launcher_pid)
+    :fork_keeper => @fork(actor, inner_keeper_pid)
+    :leave_session => @entries[actor].seen.session = actor
+    :become_keeper => {
+      @entries[actor].mark = none
+      @entries[actor].launcher = launcher_pid
+    }
+    :fork_job => @add(inner_job_pid, actor, inner_job_pid, is_ours: false, mark: "inner")
+    :succeed => {
+      @remove(actor)
+      @has_started = true
+    }
+  }
+}
+
 fn Table.play_next_event(edit self) {
   @call_count += 1
+  @advance_start()
   for pid in @entries.keys() {
     if not @entries[pid].is_paused { @work(pid) }
     calls = @entries.get(pid)?.pauses_in else continue
@@ -534,4 +576,24 @@ test "whenever a stop is interrupted, it leaves nothing paused, and tells all to
   tasks.cancel_when(() => stop_job(job, here, 50ms), () => { _ = tasks.sleep(delay) }) catch _ {}
   expect Processes.entries.all((_, entry) => not entry.is_paused and entry.pauses_in is none)
   expect pids_sent(:term).size is 0 | 4
+}
+
+type Delay = Int where 0 <= it <= 30
+
+test "whenever a start returns 0, and however slowly, its run is left running" (
+  delays: [Delay; 6],
+  is_leftover: Bool,
+) {
+  head_start = each(0, 30, 60, 90)
+  Processes.add(2, parent: 1, session: 2, is_ours: true, ignores_term: true, mark: our_mark)
+  Processes.start_steps = List.filled_by(6, at => (StartStep.all[at], Int(delays[at])))
+  Processes.start_steps[0].1 += head_start
+  stop_job(if is_leftover { none } else { job }, here, 200ms, our_mark)
+  expect Processes.entries.all((_, entry) => entry.mark != our_mark and not entry.is_paused)
+  if Processes.has_started {
+    expect Processes.entries.keys().sorted() == [inner_keeper_pid, inner_job_pid]
+    expect not Processes.received.any(
+      ((entry, kind)) => entry.launcher is not none and kind is :term
+    )
+  }
 }
