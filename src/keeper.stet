@@ -51,7 +51,9 @@ pub fn launch(run: Path, command: Words, grace: Duration, max_output: OutputLimi
   // Of several launchers, only one can make the folder.
   file_details.make_folder(run, 0o700)
   log: Path = "{run}/keeper.log"
-  var role: List<Text> = ["keep", "--grace={grace.ms()}ms"]
+
+  // `Processes.launcher` reads the first two words.
+  var role: List<Text> = ["keep", "--launcher={Process.pid()}", "--grace={grace.ms()}ms"]
   if max_output is some(limit) { role.push("--max-output={limit}") }
 
   // If a job is starting this run, its mark mustn't lead its own cancel to this keeper.

@@ -47,6 +47,11 @@ pub SceneProcesses is Processes {
     if @strays.get(pid) is some(stray) and stray.mark == mark { :marked } else { :unmarked }
   }
 
+  fn launcher(self, _pid: Pid) -> Int? fails io.Error {
+    if sim.should_fail("launcher") { fail io.error("/proc", :too_many) }
+    none
+  }
+
   fn activity(self, id: ProcessId) -> Processes.activity {
     if sim.should_fail("activity") { return :failed(io.error("/proc", :too_many)) }
     if @paused.has(id.pid) { :paused } else { :running }

@@ -8,7 +8,7 @@ import ./keeper
 import ./lines { LineCount }
 import ./processes
 import ./reading
-import ./records { Ending, ProcessId }
+import ./records { Ending, Pid, ProcessId }
 import ./reports
 import ./runs { Run }
 import ./sizes { OutputLimit }
@@ -25,13 +25,18 @@ type Action =
   // print the output as it comes, and say how the run ended
   | follow(run: cli.File, ReadOptions, WaitOptions)
   | cancel(run: cli.File)  // stop the job, and wait until it has gone
-  | keep(run: cli.File, command: cli.Rest, StartOptions)  // (internal) be a run's keeper
+  // (internal) be a run's keeper
+  | keep(run: cli.File, command: cli.Rest, StartOptions, KeepOptions)
   | gate(run: cli.File, command: cli.Rest)  // (internal) become a run's job
 
 data StartOptions {
   grace: Duration = 10s,  // how long a cancel waits between SIGTERM and SIGKILL
   // keep only the first SIZE bytes of output, such as 4096, 64K, 500M or 2G
   max_output: OutputLimit?,
+}
+
+data KeepOptions {
+  launcher: Pid?,  // the process that started this keeper, for a cancel to see
 }
 
 data WaitOptions {
@@ -276,7 +281,7 @@ fn perform(action: Action) -> u8 {
     :follow(run, options, limit) =>
       return follow(Run.open(run.path()), options, limit.timeout else forever)
     :cancel(run) => return cancel(Run.open(run.path()))
-    :keep(run, command, options) =>
+    :keep(run, command, options, _) =>
       keeper.keep(run.path(), command_words(command), options.grace, options.max_output)
     :gate(_, command) => return keeper.gate(command_words(command))
   }

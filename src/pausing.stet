@@ -41,6 +41,12 @@ fn signal_at_once(known: [Member], mark: Text?, kind: unix.SignalKind) -> List<M
     if not was_moving and (is_settled or pause.is_overdue()) { break }
   }
 
+  // One that has turned into another run's keeper is let go.
+  ids = Set.of(members.map(member => member.seen.id))
+  for id, _ in pause.stages {
+    if not ids.has(id) { _ = Processes.signal(id, :cont) }
+  }
+
   // One that can't be signaled mustn't spare the others. It's noticed when it doesn't go.
   youngest_first = generations.of(members.map(member => member.seen)).join([]).reversed()
   for process in youngest_first { _ = Processes.signal(process.id, kind) }

@@ -32,6 +32,10 @@ pub port Processes {
   marking(pid: Pid, mark: Str) within forever
     -> marked | unmarked | gone | changing | failed(io.Error)
 
+  // If the process with this pid is a run's keeper, returns the pid of the launcher that started
+  // it.
+  launcher(pid: Pid) -> Int? fails io.Error
+
   // It's paused if none of its threads can run, as when it has gone. It's blocked if one is in a
   // wait that SIGSTOP can't interrupt, as for a disk.
   activity(id: ProcessId) within forever -> paused | running | blocked | failed(io.Error)
@@ -222,6 +226,16 @@ pub Linux is Processes {
     }
   }
 
+  fn launcher(self, pid: Pid) -> Int? fails io.Error {
+    command_line = read_beginning("/proc/{pid}/cmdline") catch e {
+      if e.reason is :denied | :missing or not Process.is_alive(pid) { return none }
+      fail e
+    }
+
+    ["later", "keep", option, ..] = command_line.split(0).list() else return none
+    (try option.strip_prefix("--launcher=")).to_int()
+  }
+
   fn activity(self, id: ProcessId) -> Processes.activity {
     {
       if @look(id.pid)?.id != id { return :paused }
@@ -328,18 +342,25 @@ fn parse_image(stat: [u8]) -> Image? {
   }
 }
 
-// These files are one short line. Unlike `io.read`, this isn't a wait, so a cancel can't fail it.
+// These files are one short line.
 fn read_proc_file(path: Path) -> List<u8> {
+  line = read_beginning(path)
+
+  // Part of a boot's identifier or of a start time would pass for another one.
+  if not line.ends_with("\n") { fail io.error(path, :invalid) }
+  line
+}
+
+// Unlike `io.read`, this isn't a wait, so a cancel can't fail it.
+fn read_beginning(path: Path) -> List<u8> {
   file = io.open(path)
-  var line = List.filled(4096, u8(0))
-  match Disk.read_at(file.handle, 0, edit line) {
-    :ok(size) => line.truncate(size)
+  var contents = List.filled(4096, u8(0))
+  match Disk.read_at(file.handle, 0, edit contents) {
+    :ok(size) => contents.truncate(size)
     :failed(reason) => fail file.error(reason)
   }
 
-  // Part of a boot's identifier or of a start time would pass for another one.
-  if not line.ends_with("\n") { fail file.error(:invalid) }
-  line
+  contents
 }
 
 // Reads a line of /proc/PID/stat. The name in it is the process's own choice, and may hold spaces

@@ -164,3 +164,17 @@ test "SIGTERM is told from the other signals in a mask" {
   Fs.files["/proc/77/stat"] = long_stat(signal_mask: mask)
   expect Processes.masks_term(77) == expected
 }
+
+fn launcher_of(command_line: Str) -> Int? {
+  Fs.files["/proc/77/cmdline"] = command_line.bytes.map(byte => if byte == '|' { 0 } else { byte })
+  Processes.launcher(77)
+}
+
+test "only a keeper's command line names a launcher" {
+  expect launcher_of("later|keep|--launcher=70|--grace=1ms|q3|echo|{"x".repeat(9000)}|") == 70
+  expect launcher_of(each("", "later|keep|", "later|gate|--launcher=70|", "sh|keep|--launcher=70|"))
+    is none
+  expect Processes.launcher(78) is none
+  Disk.read_at.answer_next(:failed(:other))
+  expect Processes.launcher(77) fails _
+}

@@ -190,7 +190,7 @@ fn survey(known: [Member], mark: Text?) -> Survey {
       and every process in search.found { has_process(result.members, process.id) }
   }
 
-  members = follow(known)
+  members = follow(known).filter(member => not is_inner_keeper(member.seen, member.seen.parent))
   wanted = mark else return Survey { members, is_complete: true }
 
   // This comes last, so that a short-lived process is still there when it's signaled.
@@ -239,7 +239,7 @@ fn follow(known: [Member]) -> List<Member> {
   }
 
   var everyone = processes.scan()
-  var witnesses = List<Member>()
+  var kept = List<Member>(), witnesses = List<Member>()
   for at, member in known {
     invariant every witness in witnesses { known.has(witness) and was_witness(witness.seen) }
     invariant every process in everyone { processes.was_seen(process) }
@@ -250,13 +250,23 @@ fn follow(known: [Member]) -> List<Member> {
     }
 
     now = processes.find(member.seen.id) else continue
+
+    // It may have become a keeper since it was found. Asking after the scan rules out its job too.
+    if is_inner_keeper(now, member.seen.parent) { continue }
+    kept.push(member)
     if now.session == member.seen.session { witnesses.push(member) }
 
     // A scan skips a process that it can't read, which mustn't lose a member.
     if not everyone.any(process => process.id == now.id) { everyone.push(now) }
   }
 
-  members_among(everyone, known, witnesses)
+  members_among(everyone, kept, witnesses)
+}
+
+// A run that the job starts is its own, so being its launcher's child doesn't make its keeper a
+// member. Being adopted by another member does.
+fn is_inner_keeper(process: Sighting, found_under: Int) -> Bool {
+  process.session == process.id.pid and Processes.launcher(process.id.pid) == found_under
 }
 
 spec fn has_process(group: [Member], id: ProcessId) -> Bool {

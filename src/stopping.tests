@@ -204,6 +204,12 @@ Table is Processes {
     if entry.mark == mark { :marked } else { :unmarked }
   }
 
+  fn launcher(edit self, pid: Pid) -> Int? fails io.Error {
+    @play_next_event()
+    if sim.should_fail("launcher") { fail io.error("/proc", :too_many) }
+    @entries.get(pid)?.launcher
+  }
+
   fn activity(edit self, id: ProcessId) -> Processes.activity {
     @play_next_event()
     if sim.should_fail("activity") { return :failed(io.error("/proc", :too_many)) }
@@ -596,4 +602,19 @@ test "whenever a start returns 0, and however slowly, its run is left running" (
       ((entry, kind)) => entry.launcher is not none and kind is :term
     )
   }
+}
+
+test "a keeper that one of the job's processes has adopted is stopped, and so is its job" {
+  add_job()
+  Processes.add(
+    inner_keeper_pid,
+    parent: 2,
+    session: inner_keeper_pid,
+    is_ours: true,
+    ignores_term: true,
+  )
+  Processes.entries[inner_keeper_pid].launcher = launcher_pid
+  Processes.add(inner_job_pid, parent: inner_keeper_pid, session: inner_job_pid, is_ours: true)
+  stop_job(job, here, 1s, our_mark)
+  expect pids_sent(:term).size == 3 and pids_sent(:kill) == [inner_keeper_pid]
 }
