@@ -17,7 +17,7 @@ import tasks
 import unix
 import uuid
 import ./processes
-import ./records { Ending, Exit, Receipt, mark_variable }
+import ./records { Ending, Exit, Pid, Receipt, mark_variable }
 import ./runs
 import ./sizes { OutputLimit }
 import ./spools { Spool }
@@ -55,6 +55,7 @@ pub fn launch(run: Path, command: Words, grace: Duration, max_output: OutputLimi
   // `Processes.launcher` reads the first two words.
   var role: List<Text> = ["keep", "--launcher={Process.pid()}", "--grace={grace.ms()}ms"]
   if max_output is some(limit) { role.push("--max-output={limit}") }
+  if Env.get(mark_variable) is not none { role.push("--nested") }
 
   // If a job is starting this run, its mark mustn't lead its own cancel to this keeper.
   unmarked = exec.unset(mark_variable)
@@ -67,10 +68,17 @@ pub fn launch(run: Path, command: Words, grace: Duration, max_output: OutputLimi
 }
 
 // SIGTERM cancels the run. The other two are caught only so that they can't kill the keeper.
-pub fn keep(run: Path, command: Words, grace: Duration, max_output: OutputLimit?) {
+// `job_launcher` is the launcher's pid, if that's one of another run's processes.
+pub fn keep(
+  run: Path,
+  command: Words,
+  grace: Duration,
+  max_output: OutputLimit?,
+  job_launcher: Pid?,
+) {
   sockets.receive_signals(
     [:term, :hup, :int],
-    signals => keep_run(run, command, grace, max_output, signals),
+    signals => keep_run(run, command, grace, max_output, job_launcher, signals),
   )
 }
 
@@ -79,6 +87,7 @@ fn keep_run(
   command: Words,
   grace: Duration,
   max_output: OutputLimit?,
+  job_launcher: Pid?,
   signals: sockets.SignalQueue,
 ) {
   claim before open_gate(_) { save_receipt returned _ }
@@ -184,6 +193,13 @@ fn keep_run(
   }
 
   save_receipt(folder, receipt)
+
+  // A cancel spares this keeper. But if it has stopped the start, that mustn't go on to set off
+  // work.
+  if job_launcher is some(pid) and Process.identity().parent != pid {
+    fail error.other("the job didn't begin, since another run's `later start` was stopped")
+  }
+
   job = child.into_id()
   open_gate(job)
   io.write_stdout(go_ahead) catch _ {}  // The launcher may have gone with its terminal.

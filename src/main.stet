@@ -37,6 +37,7 @@ data StartOptions {
 
 data KeepOptions {
   launcher: Pid?,  // the process that started this keeper, for a cancel to see
+  nested: Bool,    // that process has a run's mark
 }
 
 data WaitOptions {
@@ -281,8 +282,13 @@ fn perform(action: Action) -> u8 {
     :follow(run, options, limit) =>
       return follow(Run.open(run.path()), options, limit.timeout else forever)
     :cancel(run) => return cancel(Run.open(run.path()))
-    :keep(run, command, options, _) =>
-      keeper.keep(run.path(), command_words(command), options.grace, options.max_output)
+    :keep(run, command, options, origin) => keeper.keep(
+      run.path(),
+      command_words(command),
+      options.grace,
+      options.max_output,
+      if origin.nested { origin.launcher } else { none },
+    )
     :gate(_, command) => return keeper.gate(command_words(command))
   }
 

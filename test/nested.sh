@@ -56,3 +56,33 @@ for run in of_kept of_orphan of_leftover of_deaf; do
   expect_exit 0 later wait $run
   expect_text $run/output done
 done
+
+# A start that the cancel stops doesn't go on to begin its job. Here its keeper is held up until then.
+cat > cut_short.py <<'PYTHON'
+import os, signal, subprocess, time
+for n in range(1000):
+    start = subprocess.Popen([os.environ["PROGRAM"], "start", f"cut{n}", "touch", f"began{n}"])
+    keeper = ""
+    while "keep" not in keeper and start.poll() is None:
+        try:
+            pid = int(open(f"/proc/{start.pid}/task/{start.pid}/children").read())
+            keeper = open(f"/proc/{pid}/cmdline").read()
+        except (OSError, ValueError): pass
+    if "keep" not in keeper: continue
+    try: os.kill(pid, signal.SIGSTOP)
+    except ProcessLookupError: continue
+    time.sleep(0.2)
+    if not os.path.exists(f"cut{n}/receipt.json"): break
+    os.kill(pid, signal.SIGCONT)
+print(n, pid, flush=True)
+start.wait()
+PYTHON
+
+later start cutter python3 cut_short.py
+eventually test -s cutter/output
+read -r n keeper < cutter/output
+expect_exit 0 later cancel cutter
+kill -CONT "$keeper"
+eventually has_state "cut$n" abandoned
+[ ! -e "began$n" ] || fail "a canceled job's start began its job"
+expect_text "cut$n/keeper.log" "the job didn't begin"
