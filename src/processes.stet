@@ -259,7 +259,8 @@ pub Linux is Processes {
 
     claim never uses ProcessControl except [ProcessControl.signal_exact]
 
-    if id.pid == 1 { return :refused }
+    // A job may become its own cancel, which nobody would resume.
+    if id.pid == 1 or (kind is :stop and id.pid == Process.pid()) { return :refused }
     match ProcessControl.signal_exact(id.pid, id.start_time, kind) {
       :done => :sent
       :failed(:missing) => :gone

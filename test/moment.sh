@@ -94,3 +94,12 @@ for signal in SIGINT SIGTERM SIGHUP; do
   eventually has_lines $signal.pids 201
   python3 interrupt.py $signal $signal
 done
+
+# An orphan that becomes its own cancel doesn't pause itself.
+later start own sh -c "$await_file"'; sleep 50 & echo $! > child.pid; exec "$PROGRAM" cancel own' go
+kill -KILL "$(pid_of own keeper)"
+eventually has_state own orphaned
+touch go
+expect_exit 5 later wait own --timeout 20s
+expect_exit 0 later cancel own
+expect_gone child.pid
