@@ -7,6 +7,10 @@ import ./processes { Sighting }
 // The eldest come first. Each process is in a later generation than its parent. One that has lost
 // its parent comes after one that ties its group to the session.
 pub fn of(processes: [Sighting]) -> List<List<Sighting>> {
+  claim every generation in result {
+    every process in generation { processes.has(process) }
+  }
+
   by_pid = Map.of(processes, process => (Int(process.id.pid), process))
   ties = processes.filter(process => {
     by_pid.get(process.parent) is some(parent)
@@ -17,6 +21,10 @@ pub fn of(processes: [Sighting]) -> List<List<Sighting>> {
   by_group = Map.of(ties, process => (process.group, process))
   var generations = List<List<Sighting>>()
   for process in processes {
+    invariant every generation in generations {
+      every placed in generation { processes.has(placed) }
+    }
+
     // They weren't all seen at one moment, so reused pids could make a circle.
     var depth = 0, elder = process
     while depth < processes.size {

@@ -21,12 +21,28 @@ type Pause { deadline: MonotonicTime, stages: Map<ProcessId, Stage> = Map() }
 
 // Signals the known members, and any that they've started since. Returns them all.
 fn signal_at_once(known: [Member], mark: Text?, kind: unix.SignalKind) -> List<Member> {
+  proved require kind is :term | :kill
+
+  claim before Processes.signal(id, _) { has_process(known, id) or was_found(id) }
+  claim result == known or any survey(_, _) returned found { found.members == result }
+  claim accounts_for_all(result, none) and keeps_track_of(result, known)
+
+  // Whatever fails, each process that's paused is sent SIGCONT afterwards.
+  claim after Processes.signal(id, sent) returned _ {
+    sent is not :stop or Processes.signal(id, :cont) called
+  }
+
   var pause = Pause { deadline: Clock.monotonic() + pause_wait }
   var members = copy known
   _ = pause.add(members)
 
   // A survey has everyone if it finds nothing new, and nobody was moving while it looked.
   for _ in 0..max_paused_surveys {
+    invariant every id, _ in pause.stages { has_process(known, id) or was_found(id) }
+    invariant members == known or any survey(_, _) returned found { found.members == members }
+    invariant accounts_for_all(members, none) and keeps_track_of(members, known)
+    invariant every Processes.signal(id, _) returned _ { pause.stages.has(id) }
+
     is_settled = {
       found = survey(members, mark)
       has_news = not found.news(members).is_empty()
@@ -41,28 +57,61 @@ fn signal_at_once(known: [Member], mark: Text?, kind: unix.SignalKind) -> List<M
     if not was_moving and (is_settled or pause.is_overdue()) { break }
   }
 
-  // One that has turned into another run's keeper is let go.
-  ids = Set.of(members.map(member => member.seen.id))
-  for id, _ in pause.stages {
-    if not ids.has(id) { _ = Processes.signal(id, :cont) }
+  // One that can't be signaled mustn't spare the others. It's noticed when it doesn't go.
+  targets = youngest_first(members)
+  for target in targets {
+    invariant every Processes.signal(id, sent) returned _ {
+      sent is not :stop or pause.stages.has(id)
+    }
+
+    _ = Processes.signal(target, kind)
   }
 
-  // One that can't be signaled mustn't spare the others. It's noticed when it doesn't go.
-  youngest_first = generations.of(members.map(member => member.seen)).join([]).reversed()
-  for process in youngest_first { _ = Processes.signal(process.id, kind) }
-  for process in youngest_first { _ = Processes.signal(process.id, :cont) }
+  // One that's no longer a member may have turned into another run's keeper.
+  signaled = Set.of(targets)
+  to_resume = pause.stages.keys().filter(id => not signaled.has(id)) + targets
+  prove every id, _ in pause.stages { to_resume.has(id) }
+  for at, resumed in to_resume {
+    invariant after Processes.signal(id, sent) returned _ {
+      sent is not :stop or Processes.signal(id, :cont) called or to_resume[at..].has(id)
+    }
+
+    _ = Processes.signal(resumed, :cont)
+  }
+
   members
+}
+
+fn youngest_first(members: [Member]) -> List<ProcessId> {
+  claim every id in result { has_process(members, id) }
+
+  var ids = List<ProcessId>()
+  for generation in reverse generations.of(members.map(member => member.seen)) {
+    for process in generation { ids.push(process.id) }
+  }
+
+  ids
 }
 
 fn Pause.is_overdue(self) -> Bool { Clock.monotonic() >= @deadline }
 
 // Waits until each has paused, or has had its time. Returns false if that was so already.
 fn Pause.add(edit self, members: [Member]) -> Bool {
+  claim before Processes.signal(id, kind) { has_process(members, id) and kind is :stop | :cont }
+  claim every id, _ in @stages { (old @stages).has(id) or has_process(members, id) }
+  claim every id, _ in old @stages { @stages.has(id) }
+  claim every Processes.signal(id, _) returned _ { @stages.has(id) }
+
   var was_moving = false
   for generation in generations.of(members.map(member => member.seen)) {
+    invariant every id, _ in @stages { (old @stages).has(id) or has_process(members, id) }
+
     began = Clock.monotonic()
     var moving = generation.filter(process => not process.has_exited).map(process => process.id)
     loop {
+      invariant every id in moving { has_process(members, id) }
+      invariant every id, _ in @stages { (old @stages).has(id) or has_process(members, id) }
+
       waited = Clock.monotonic() - began
       moving = moving.filter(id => @urge(id, waited))
       if moving.is_empty() { break }
@@ -77,6 +126,11 @@ fn Pause.add(edit self, members: [Member]) -> Bool {
 // Returns true unless the process has paused, or has been given up on. SIGSTOP is sent afresh each
 // time, since the process may have been resumed by one that isn't paused yet.
 fn Pause.urge(edit self, id: ProcessId, waited: Duration) -> Bool {
+  claim before Processes.signal(target, kind) { target == id and kind is :stop | :cont }
+  claim every other: ProcessId {
+    @stages.has(other) == ((old @stages).has(other) or other == id)
+  }
+
   stage = @stages.get(id) else :running
   if stage is :given_up { return false }
   activity = Processes.activity(id)

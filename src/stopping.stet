@@ -51,16 +51,21 @@ pub fn stop_job(job: ProcessId?, scope: Scope, grace: Duration, mark: Text? = no
         and known == [Member { seen, is_relative: true }])
   }
 
-  // It succeeds only once the job has been seen gone, and so has all that a survey ever found.
+  // It succeeds only once the job has been seen gone, and so has all that a survey ever found,
+  // apart from another run's keeper.
   claim if succeeds and job is some(id) { processes.was_seen_gone(id) }
   claim if succeeds and mark is some(value) { processes.was_mark_seen_gone(value) }
   claim if succeeds {
-    every id: ProcessId { not was_found(id) or processes.was_seen_gone(id) }
+    every id: ProcessId { not was_found(id) or is_written_off(id) }
   }
 
   check_scope(scope)
   var members = gather(job, mark)
-  if members.is_empty() and mark is none { return }
+  if members.is_empty() and mark is none {
+    if not has_gone(job) { fail error.other("the job passes for another run's keeper") }
+    return
+  }
+
   members = tasks.uncanceled(forever, () => signal_at_once(members, mark, :term))
 
   // One empty survey isn't enough, since it misses a child that's forked just before an exit.
@@ -75,13 +80,15 @@ pub fn stop_job(job: ProcessId?, scope: Scope, grace: Duration, mark: Text? = no
     is_empty = {
       found = survey(members, mark)
       members = found.members
-      found.is_complete and members.all(member => member.seen.has_exited)
+      prove accounts_for_all(members, job)
+      found.is_complete and members.all(member => member.seen.has_exited) and has_gone(job)
     } catch e {
       // If the job's own process has gone by now, no later cancel could find the unmarked.
       if is_overdue { fail e }
       false
     }
 
+    prove accounts_for_all(members, job)
     if is_empty and was_empty { return }
     was_empty = is_empty
     if not is_empty and is_overdue {
@@ -94,10 +101,17 @@ pub fn stop_job(job: ProcessId?, scope: Scope, grace: Duration, mark: Text? = no
 
     if waited >= grace and members.any(member => not member.seen.has_exited) {
       members = tasks.uncanceled(forever, () => signal_at_once(members, mark, :kill))
+      prove accounts_for_all(members, job)
     }
 
     if tasks.sleep(poll_interval) is not :woke { fail error.other("the cancel was interrupted") }
   }
+}
+
+// Unlike the other members, the job can't get away by looking like a keeper.
+fn has_gone(job: ProcessId?) -> Bool {
+  id = job else return true
+  processes.presence(id) is :gone
 }
 
 // Whether a stop would find anything that's still at work. It signals nobody.
@@ -128,6 +142,10 @@ fn check_scope(scope: Scope) {
 // Each survey can reach one generation further among the processes that have left the session. This
 // has to come before any signal, since a parent that dies no longer leads to its children.
 fn gather(job: ProcessId?, mark: Text?) -> List<Member> {
+  claim if succeeds and (mark is not none or not result.is_empty()) {
+    any survey(_, _) returned found { found.members == result }
+  }
+
   var members = List<Member>(), young_surveys = 0
   if job is some(id) and processes.find(id) is some(seen) {
     members = [Member { seen, is_relative: true }]
@@ -138,6 +156,7 @@ fn gather(job: ProcessId?, mark: Text?) -> List<Member> {
   elders = Set.of(processes.scan().map(process => process.id))
   while young_surveys < max_young_surveys {
     invariant accounts_for_all(members, job)
+    invariant young_surveys == 0 or any survey(_, _) returned found { found.members == members }
 
     found = survey(members, mark)
     news = found.news(members)
@@ -172,10 +191,10 @@ fn survey(known: [Member], mark: Text?) -> Survey {
     }
   }
 
-  // No member is dropped, or taken for dead, unless it was seen gone.
+  // No member is dropped unless it's written off, or taken for dead unless it was seen gone.
   claim if succeeds {
     every member in known {
-      has_process(result.members, member.seen.id) or processes.was_seen_gone(member.seen.id)
+      has_process(result.members, member.seen.id) or is_written_off(member.seen.id)
     }
   }
 
@@ -190,7 +209,17 @@ fn survey(known: [Member], mark: Text?) -> Survey {
       and every process in search.found { has_process(result.members, process.id) }
   }
 
-  members = follow(known).filter(member => not is_inner_keeper(member.seen, member.seen.parent))
+  var members = List<Member>()
+  followed = follow(known)
+  for at, member in followed {
+    invariant every found in members { followed.has(found) }
+    invariant every earlier in followed[..at] {
+      members.has(earlier) or is_written_off(earlier.seen.id)
+    }
+
+    if not is_inner_keeper(member.seen, member.seen.parent) { members.push(member) }
+  }
+
   wanted = mark else return Survey { members, is_complete: true }
 
   // This comes last, so that a short-lived process is still there when it's signaled.
@@ -230,7 +259,7 @@ fn follow(known: [Member]) -> List<Member> {
 
   claim if succeeds {
     every member in known {
-      has_process(result, member.seen.id) or processes.was_seen_gone(member.seen.id)
+      has_process(result, member.seen.id) or is_written_off(member.seen.id)
     }
   }
 
@@ -242,11 +271,12 @@ fn follow(known: [Member]) -> List<Member> {
   var kept = List<Member>(), witnesses = List<Member>()
   for at, member in known {
     invariant every witness in witnesses { known.has(witness) and was_witness(witness.seen) }
+    invariant every staying in kept { known.has(staying) }
     invariant every process in everyone { processes.was_seen(process) }
     invariant every process in everyone { was_scanned(process) or has_process(known, process.id) }
     invariant every earlier in known[..at] {
-      (any process in everyone { process.id == earlier.seen.id })
-        or processes.was_seen_gone(earlier.seen.id)
+      (kept.has(earlier) and any process in everyone { process.id == earlier.seen.id })
+        or is_written_off(earlier.seen.id)
     }
 
     now = processes.find(member.seen.id) else continue
@@ -266,6 +296,10 @@ fn follow(known: [Member]) -> List<Member> {
 // A run that the job starts is its own, so being its launcher's child doesn't make its keeper a
 // member. Being adopted by another member does.
 fn is_inner_keeper(process: Sighting, found_under: Int) -> Bool {
+  claim if succeeds and result {
+    Processes.launcher(process.id.pid) returned some(found_under)
+  }
+
   process.session == process.id.pid and Processes.launcher(process.id.pid) == found_under
 }
 
@@ -277,10 +311,21 @@ spec fn was_found(id: ProcessId) -> Bool {
   any survey(_, _) returned found { has_process(found.members, id) }
 }
 
-// The job, and each process that has been found since, is among these or was seen gone.
+// It was seen gone, or it named as its launcher the parent that it was found under.
+spec fn is_written_off(id: ProcessId) -> Bool {
+  processes.was_seen_gone(id) or any is_inner_keeper(process, _) returned true { process.id == id }
+}
+
+// The job, and each process that has been found since, is among these or is written off.
 spec fn accounts_for_all(members: [Member], job: ProcessId?) -> Bool {
   every id: ProcessId {
-    (id != job and not was_found(id)) or has_process(members, id) or processes.was_seen_gone(id)
+    (id != job and not was_found(id)) or has_process(members, id) or is_written_off(id)
+  }
+}
+
+spec fn keeps_track_of(members: [Member], known: [Member]) -> Bool {
+  every member in known {
+    has_process(members, member.seen.id) or is_written_off(member.seen.id)
   }
 }
 
