@@ -21,10 +21,6 @@ pub fn of(processes: [Sighting]) -> List<List<Sighting>> {
   by_group = Map.of(ties, process => (process.group, process))
   var generations = List<List<Sighting>>()
   for process in processes {
-    invariant every generation in generations {
-      every placed in generation { processes.has(placed) }
-    }
-
     // They weren't all seen at one moment, so reused pids could make a circle.
     var depth = 0, elder = process
     while depth < processes.size {

@@ -161,6 +161,7 @@ fn gather(job: ProcessId?, mark: Text?) -> List<Member> {
     found = survey(members, mark)
     news = found.news(members)
     members = found.members
+    prove accounts_for_all(members, job)  // A survey only drops what it writes off.
     if news.is_empty() and found.is_complete { break }
     if not news.any(member => elders.has(member.seen.id)) { young_surveys += 1 }
   }
