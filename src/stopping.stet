@@ -51,6 +51,8 @@ pub fn stop_job(job: ProcessId?, scope: Scope, grace: Duration, mark: Text? = no
         and known == [Member { seen, is_relative: true }])
   }
 
+  claim never uses Processes.signal except [signal_at_once]
+
   // It succeeds only once the job has been seen gone, and so has all that a survey ever found,
   // apart from another run's keeper.
   claim if succeeds and job is some(id) { processes.was_seen_gone(id) }
@@ -124,6 +126,8 @@ pub fn ask_keeper(keeper: ProcessId, scope: Scope) {
   claim before Processes.signal(id, _) {
     id == keeper and any processes.current_scope() returned current { current == scope }
   }
+
+  claim before Processes.signal(_, kind) { kind is not :stop }
 
   check_scope(scope)
   if Processes.signal(keeper, :term) is :refused {
