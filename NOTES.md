@@ -51,7 +51,7 @@
 - A `cancel` that one of the run's own processes starts leaves itself out of its search. A live keeper stops it like any other.
 - A run that a job starts with `later start` is its own. Canceling the outer run spares the inner keeper and job, even if the cancel was already under way, unless one of the outer run's processes has adopted that keeper as its child. If an older build made that start, it's only spared if it returned before the cancel began.
 - If a start that has a run's mark is killed before its keeper has saved the receipt, as by that run's cancel, its job never begins. The new run is abandoned, and its keeper.log says why. If it's killed in the instant after that, the new run goes on.
-- Once a cancel has sent SIGTERM, it carries on through failed reads of /proc, until 10 seconds after the grace period. If it then gives up on a child, but the job has exited and its output is closed, the run still ends as canceled, with a warning that some of its processes may still be running, and keeper.log says what went wrong. While the run lasts, another cancel searches afresh, and the ending goes by the last one.
+- Once a cancel has begun to pause the processes, it carries on through failed reads of /proc, until 10 seconds after the grace period. If it then gives up on a child, but the job has exited and its output is closed, the run still ends as canceled, with a warning that some of its processes may still be running, and keeper.log says what went wrong. While the run lasts, another cancel searches afresh, and the ending goes by the last one.
 - SIGTERM to the keeper, as at a shutdown, is a cancel, even if the job exits before the keeper can act on it. It ignores SIGHUP and SIGINT. Other fatal signals, such as SIGQUIT, kill it and leave an orphan.
 - A bookmark begins at the first byte, and its name is any file name. A read that fails or is cut off leaves it where it was. Bytes count as read once they've been written to standard output, even if a pipe's reader then drops them.
 - An interrupted read or follow may repeat bytes, since the bookmark moves only after they're printed.
