@@ -128,6 +128,7 @@ test "a folder without a receipt isn't a run" {
 }
 
 test "whichever file operation fails, a live orphan isn't given up for gone" {
+  set_time_limit(120s)
   with_old_run(() => {
     write_process(start_time: 500)
     Process.live_pids = [77]

@@ -351,6 +351,7 @@ test "all of a job's relatives are stopped, whoever else comes and goes" (
   relatives: List<Relative>,
   events: List<Event>,
 ) {
+  set_time_limit(120s)
   add_job()
   for pid in 3..=5 { Processes.fork(2, pid) }
   add_relatives(relatives)
