@@ -14,6 +14,7 @@ import ./runs { Run }
 import ./sizes { OutputLimit }
 import ./states
 import ./stopping
+import ./surveys
 
 // Starts a long command now, and collects its output and its ending later. RUN is a run's folder.
 type Action =
@@ -213,9 +214,7 @@ fn stop_run(run: Run) -> states.State {
 
   // Even a keeper that was asked may have ended the run before it read the request.
   if state is :finished(_) | :abandoned { stop_leftovers(run) }
-  if state is :running
-      and receipt.mark is some(mark)
-      and stopping.has_survivors(receipt.job, mark) {
+  if state is :running and receipt.mark is some(mark) and surveys.has_survivors(receipt.job, mark) {
     fail error.other("some of the job's processes haven't been stopped. Its keeper.log may say why")
   }
 

@@ -2,6 +2,7 @@
 // reused, and which changes between any two calls.
 import io
 import sim
+import ./processes { Sighting }
 import ./records { Pid }
 
 type FewPids = Int where 2 <= it <= 6
