@@ -67,7 +67,7 @@ fn signal_at_once(known: [Member], mark: Text?, kind: unix.SignalKind) -> List<M
     _ = Processes.signal(target, kind)
   }
 
-  // One that's no longer a member may have turned into another run's keeper.
+  // One that was paused may have stopped being a member since, as sparing.stet explains.
   signaled = Set.of(targets)
   to_resume = pause.stages.keys().filter(id => not signaled.has(id)) + targets
   prove every id, _ in pause.stages { to_resume.has(id) }

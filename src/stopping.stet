@@ -57,10 +57,7 @@ pub fn stop_job(job: ProcessId?, scope: Scope, grace: Duration, mark: Text? = no
 
   check_scope(scope)
   var members = surveys.gather(job, mark)
-  if members.is_empty() and mark is none {
-    if not surveys.has_gone(job) { fail error.other("the job passes for another run's keeper") }
-    return
-  }
+  if members.is_empty() and mark is none { return }  // Nothing could lead to another.
 
   members = tasks.uncanceled(forever, () => signal_at_once(members, mark, :term))
 
@@ -77,7 +74,9 @@ pub fn stop_job(job: ProcessId?, scope: Scope, grace: Duration, mark: Text? = no
       found = survey(members, mark)
       members = found.members
       prove accounts_for_all(members, job)
-      found.is_complete and members.all(member => member.seen.has_exited) and surveys.has_gone(job)
+      found.is_complete
+        and members.all(member => member.seen.has_exited)
+        and surveys.has_job_gone(job)
     } catch e {
       // If the job's own process has gone by now, no later cancel could find the unmarked.
       if is_overdue { fail e }

@@ -620,3 +620,10 @@ test "a keeper that one of the job's processes has adopted is stopped, and so is
   stop_job(job, here, 1s, our_mark)
   expect pids_sent(:term).size == 3 and pids_sent(:kill) == [inner_keeper_pid]
 }
+
+test "a job that passes for another run's keeper isn't reported as stopped" {
+  add_job()
+  Processes.entries[2].launcher = 1
+  mark = each<Text?>(none, our_mark)
+  expect stop_job(job, here, 1s, mark) fails _
+}

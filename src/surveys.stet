@@ -1,5 +1,8 @@
 // Finds a job's processes, and signals none of them. Each that's known leads to others, and those
 // that have lost every tie to the job are found by the run's mark.
+part sparing
+
+import error
 import ./processes { Processes, Sighting }
 import ./records { ProcessId }
 
@@ -12,12 +15,6 @@ const max_young_surveys = 8
 // marked process may be in anyone's session.
 pub data Member { seen: Sighting, is_relative: Bool }
 
-// Unlike the other members, the job can't get away by looking like a keeper.
-pub fn has_gone(job: ProcessId?) -> Bool {
-  id = job else return true
-  processes.presence(id) is :gone
-}
-
 // Whether a stop would find anything that's still at work. It signals nobody.
 pub fn has_survivors(job: ProcessId, mark: Text) -> Bool {
   gather(job, mark).any(member => not member.seen.has_exited)
@@ -28,6 +25,10 @@ pub fn has_survivors(job: ProcessId, mark: Text) -> Bool {
 pub fn gather(job: ProcessId?, mark: Text?) -> List<Member> {
   claim if succeeds and (mark is not none or not result.is_empty()) {
     any survey(_, _) returned found { found.members == result }
+  }
+
+  claim if succeeds and result.is_empty() and mark is none and job is some(id) {
+    processes.was_seen_gone(id)
   }
 
   var members = List<Member>(), young_surveys = 0
@@ -50,6 +51,7 @@ pub fn gather(job: ProcessId?, mark: Text?) -> List<Member> {
     if not news.any(member => elders.has(member.seen.id)) { young_surveys += 1 }
   }
 
+  if members.is_empty() and mark is none { check_job_has_gone(job) }
   members
 }
 
@@ -90,17 +92,7 @@ pub fn survey(known: [Member], mark: Text?) -> Survey {
       and every process in search.found { has_process(result.members, process.id) }
   }
 
-  var members = List<Member>()
-  followed = find_kin(known)
-  for at, member in followed {
-    invariant every found in members { followed.has(found) }
-    invariant every earlier in followed[..at] {
-      members.has(earlier) or is_written_off(earlier.seen.id)
-    }
-
-    if not is_inner_keeper(member.seen, member.seen.parent) { members.push(member) }
-  }
-
+  members = without_inner_keepers(find_kin(known))
   wanted = mark else return Survey { members, is_complete: true }
 
   // This comes last, so that a short-lived process is still there when it's signaled.
@@ -156,10 +148,7 @@ fn find_kin(known: [Member]) -> List<Member> {
         or is_written_off(earlier.seen.id)
     }
 
-    now = processes.find(member.seen.id) else continue
-
-    // It may have become a keeper since it was found. Asking after the scan rules out its job too.
-    if is_inner_keeper(now, member.seen.parent) { continue }
+    now = look_again(member) else continue
     kept.push(member)
     if now.session == member.seen.session { witnesses.push(member) }
 
@@ -170,27 +159,12 @@ fn find_kin(known: [Member]) -> List<Member> {
   members_among(everyone, kept, witnesses)
 }
 
-// A run that the job starts is its own, so being its launcher's child doesn't make its keeper a
-// member. Being adopted by another member does.
-fn is_inner_keeper(process: Sighting, found_under: Int) -> Bool {
-  claim if succeeds and result {
-    Processes.launcher(process.id.pid) returned some(found_under)
-  }
-
-  process.session == process.id.pid and Processes.launcher(process.id.pid) == found_under
-}
-
 pub spec fn has_process(group: [Member], id: ProcessId) -> Bool {
   any member in group { member.seen.id == id }
 }
 
 pub spec fn was_found(id: ProcessId) -> Bool {
   any survey(_, _) returned found { has_process(found.members, id) }
-}
-
-// It was seen gone, or it named as its launcher the parent that it was found under.
-pub spec fn is_written_off(id: ProcessId) -> Bool {
-  processes.was_seen_gone(id) or any is_inner_keeper(process, _) returned true { process.id == id }
 }
 
 // The job, and each process that has been found since, is among these or is written off.
