@@ -56,50 +56,68 @@ pub fn stop_job(job: ProcessId?, scope: Scope, grace: Duration, mark: Text? = no
   }
 
   check_scope(scope)
-  var members = surveys.gather(job, mark)
+  members = surveys.gather(job, mark)
   if members.is_empty() and mark is none { return }  // Nothing could lead to another.
 
-  members = tasks.uncanceled(forever, () => signal_at_once(members, mark, :term))
+  told = tasks.uncanceled(forever, () => signal_at_once(members, mark, :term))
+  see_off(told, job, mark, grace)
+}
 
-  // One empty survey isn't enough, since it misses a child that's forked just before an exit.
+// Where a stop has got to, once it has sent SIGTERM.
+type Phase =
+  | grace    // The processes may do as they like.
+  | killing  // Any that are at work get SIGKILL.
+  | overdue  // The next setback is final.
+
+fn phase_after(waited: Duration, grace: Duration) -> Phase {
+  if waited > grace + kill_wait { return :overdue }
+  if waited >= grace { :killing } else { :grace }
+}
+
+// Returns once those who were told to stop have gone, along with any that they start meanwhile.
+fn see_off(told: [Member], job: ProcessId?, mark: Text?, grace: Duration) {
   began = Clock.monotonic()
-  var was_empty = false
+  var members = copy told, was_clear = false
   loop {
-    invariant accounts_for_all(members, job)
-    invariant any survey(_, _) returned found { found.members == members }
+    invariant accounts_for_all(members, none) and keeps_track_of(members, told)
+    invariant members == told or any survey(_, _) returned found { found.members == members }
 
-    waited = Clock.monotonic() - began
-    is_overdue = waited > grace + kill_wait
-    is_empty = {
-      found = survey(members, mark)
-      members = found.members
-      prove accounts_for_all(members, job)
-      found.is_complete
-        and members.all(member => member.seen.has_exited)
-        and surveys.has_job_gone(job)
-    } catch e {
-      // If the job's own process has gone by now, no later cancel could find the unmarked.
-      if is_overdue { fail e }
-      false
-    }
+    phase = phase_after(Clock.monotonic() - began, grace)
+    is_clear = is_all_clear(edit members, job, mark, phase)
 
-    prove accounts_for_all(members, job)
-    if is_empty and was_empty { return }
-    was_empty = is_empty
-    if not is_empty and is_overdue {
-      if members.all(member => member.seen.has_exited) {
-        fail error.other("the search for the job's processes couldn't keep up with the machine")
-      }
+    // One clear survey isn't enough, since it misses a child that's forked just before an exit.
+    if is_clear and was_clear { return }
+    was_clear = is_clear
 
-      fail error.other("some of the job's processes couldn't be killed")
-    }
-
-    if waited >= grace and members.any(member => not member.seen.has_exited) {
+    if phase is not :grace and surveys.is_any_at_work(members) {
       members = tasks.uncanceled(forever, () => signal_at_once(members, mark, :kill))
-      prove accounts_for_all(members, job)
     }
 
     if tasks.sleep(poll_interval) is not :woke { fail error.other("the cancel was interrupted") }
+  }
+}
+
+// Even a failed read of /proc is tried again until the stop is overdue. If the job's own process
+// has gone by now, no later cancel could find the unmarked.
+fn is_all_clear(edit members: List<Member>, job: ProcessId?, mark: Text?, phase: Phase) -> Bool {
+  check_all_gone(edit members, job, mark) catch e {
+    if phase is :overdue { fail e }
+    return false
+  }
+
+  true
+}
+
+// Brings the members up to date, and fails with whatever keeps the stop from being done.
+fn check_all_gone(edit members: List<Member>, job: ProcessId?, mark: Text?) {
+  found = survey(members, mark)
+  members = found.members
+  if surveys.is_any_at_work(members) {
+    fail error.other("some of the job's processes couldn't be killed")
+  }
+
+  if not (found.is_complete and surveys.has_job_gone(job)) {
+    fail error.other("the search for the job's processes couldn't keep up with the machine")
   }
 }
 

@@ -16,8 +16,10 @@ const max_young_surveys = 8
 pub data Member { seen: Sighting, is_relative: Bool }
 
 // Whether a stop would find anything that's still at work. It signals nobody.
-pub fn has_survivors(job: ProcessId, mark: Text) -> Bool {
-  gather(job, mark).any(member => not member.seen.has_exited)
+pub fn has_survivors(job: ProcessId, mark: Text) -> Bool { is_any_at_work(gather(job, mark)) }
+
+pub fn is_any_at_work(members: [Member]) -> Bool {
+  members.any(member => not member.seen.has_exited)
 }
 
 // Each survey can reach one generation further among the processes that have left the session. This
