@@ -16,16 +16,13 @@ import system
 import tasks
 import unix
 import uuid
+import ./orders { Orders, Origin, Words, keeper_words, program_name }
 import ./processes
-import ./records { Ending, Exit, Pid, Receipt, mark_variable }
+import ./records { Ending, Exit, Receipt, mark_variable }
 import ./runs
-import ./sizes { OutputLimit }
 import ./spools { Spool }
 import ./states { State }
 import ./stopping
-
-// A program and its arguments.
-pub type Words = List<Text> where it.size > 0
 
 // What came of the latest request to stop the job.
 type Cancel = not_asked | carried_out | given_up
@@ -42,24 +39,20 @@ const ending_pause = 1s
 const ending_retries = 60
 
 // Returns once the job has been let through the gate.
-pub fn launch(run: Path, command: Words, grace: Duration, max_output: OutputLimit?) {
-  claim before exec.start_detached(_, _) { file_details.make_folder(run) returned _ }
+pub fn launch(orders: Orders) {
+  claim before exec.start_detached(_, _) { file_details.make_folder(orders.run) returned _ }
   claim before exec.start_detached(_, options) { options.group is :new_session }
 
-  exec.check_exists(job_command(command)) catch e { fail cannot_run(command, e) }
+  exec.check_exists(job_command(orders.command)) catch e { fail cannot_run(orders.command, e) }
 
   // Of several launchers, only one can make the folder.
-  file_details.make_folder(run, 0o700)
-  log: Path = "{run}/keeper.log"
-
-  // `Processes.launcher` reads the first two words.
-  var role: List<Text> = ["keep", "--launcher={Process.pid()}", "--grace={grace.ms()}ms"]
-  if max_output is some(limit) { role.push("--max-output={limit}") }
-  if Env.get(mark_variable) is not none { role.push("--nested") }
+  file_details.make_folder(orders.run, 0o700)
+  log: Path = "{orders.run}/keeper.log"
 
   // If a job is starting this run, its mark mustn't lead its own cancel to this keeper.
   unmarked = exec.unset(mark_variable)
-  keeper = start_copy(role, run, command, unmarked, input: :discard, errors: :file(log, :append))
+  role = keeper_words(orders.options)
+  keeper = start_copy(role, orders, unmarked, input: :discard, errors: :file(log, :append))
   answer = stream(keeper, :output).next() else []
   if answer != go_ahead {
     reason = system.unquoted_line(io.read_text(log).trim())
@@ -68,28 +61,11 @@ pub fn launch(run: Path, command: Words, grace: Duration, max_output: OutputLimi
 }
 
 // SIGTERM cancels the run. The other two are caught only so that they can't kill the keeper.
-// `job_launcher` is the launcher's pid, if that's one of another run's processes.
-pub fn keep(
-  run: Path,
-  command: Words,
-  grace: Duration,
-  max_output: OutputLimit?,
-  job_launcher: Pid?,
-) {
-  sockets.receive_signals(
-    [:term, :hup, :int],
-    signals => keep_run(run, command, grace, max_output, job_launcher, signals),
-  )
+pub fn keep(orders: Orders, origin: Origin) {
+  sockets.receive_signals([:term, :hup, :int], signals => keep_run(orders, origin, signals))
 }
 
-fn keep_run(
-  run: Path,
-  command: Words,
-  grace: Duration,
-  max_output: OutputLimit?,
-  job_launcher: Pid?,
-  signals: sockets.SignalQueue,
-) {
+fn keep_run(orders: Orders, origin: Origin, signals: sockets.SignalQueue) {
   claim before open_gate(_) { save_receipt returned _ }
 
   // Whoever can read the receipt finds the lock taken, so a starting run isn't called orphaned.
@@ -167,36 +143,35 @@ fn keep_run(
   }
 
   // That spool has the limit that was asked for, and the receipt records the same one.
-  claim before Spool.fill_from(spool, _) { spool.limit == max_output?.file_size() }
-  claim before save_receipt(_, saved) { saved.max_output == max_output }
+  claim before Spool.fill_from(spool, _) { spool.limit == orders.options.max_output?.file_size() }
+  claim before save_receipt(_, saved) { saved.max_output == orders.options.max_output }
 
-  folder = io.Folder.open_to_edit(run)
+  folder = io.Folder.open_to_edit(orders.run)
   lock = folder.create_new(runs.lock_file, replacing: none)
   lock.lock(0s)
-  var spool = Spool.create(folder, limit: max_output?.file_size())
+  var spool = Spool.create(folder, limit: orders.options.max_output?.file_size())
 
   mark = "{uuid.v4(Random.bytes(16))}"
   marked = exec.any_env(mark_variable, mark)
 
   // Until its ownership is given up, a failure kills the gate.
-  child =
-    start_copy(["gate"], run, command, marked, input: :pipe, errors: :same_as_output).into_owner()
+  child = start_copy(["gate"], orders, marked, input: :pipe, errors: :same_as_output).into_owner()
   receipt = Receipt {
-    command,
+    command: orders.command,
     started: Clock.now(),
-    grace,
+    grace: orders.options.grace,
     scope: processes.current_scope(),
     keeper: processes.identify(Process.pid()),
     job: processes.identify(Exec.pid(child)),
     mark,
-    max_output,
+    max_output: orders.options.max_output,
   }
 
   save_receipt(folder, receipt)
 
   // A cancel spares this keeper. But if it has stopped the start, that mustn't go on to set off
   // work.
-  if job_launcher is some(pid) and Process.identity().parent != pid {
+  if origin.is_cut_short() {
     fail error.other("the job didn't begin, since another run's `later start` was stopped")
   }
 
@@ -341,19 +316,18 @@ fn collect(job: exec.ChildId) -> Exit {
 // The copy outlives this process, and has no terminal. Its output is a pipe to this process.
 fn start_copy(
   role: [Text],
-  run: Path,
-  command: Words,
+  orders: Orders,
   variable: exec.EnvVar,
   input: exec.Stdio,
   errors: exec.Stdio,
 ) -> exec.ChildId {
-  words = role + [exec.path_argument(run)] + command
+  words = role + [exec.path_argument(orders.run)] + orders.command
   options = exec.Start {
     input,
     output: :pipe,
     error: errors,
     group: :new_session,
-    argv0: "later",
+    argv0: program_name,
     settings: [variable],
   }
 

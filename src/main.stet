@@ -6,12 +6,12 @@ import ./following
 import ./interrupts
 import ./keeper
 import ./lines { LineCount }
+import ./orders { Orders, Origin, StartOptions, Words }
 import ./processes
 import ./reading
-import ./records { Ending, Pid, ProcessId }
+import ./records { Ending, ProcessId }
 import ./reports
 import ./runs { Run }
-import ./sizes { OutputLimit }
 import ./states
 import ./stopping
 import ./surveys
@@ -27,19 +27,8 @@ type Action =
   | follow(run: cli.File, ReadOptions, WaitOptions)
   | cancel(run: cli.File)  // stop the job, and wait until it has gone
   // (internal) be a run's keeper
-  | keep(run: cli.File, command: cli.Rest, StartOptions, KeepOptions)
+  | keep(run: cli.File, command: cli.Rest, StartOptions, Origin)
   | gate(run: cli.File, command: cli.Rest)  // (internal) become a run's job
-
-data StartOptions {
-  grace: Duration = 10s,  // how long a cancel waits between SIGTERM and SIGKILL
-  // keep only the first SIZE bytes of output, such as 4096, 64K, 500M or 2G
-  max_output: OutputLimit?,
-}
-
-data KeepOptions {
-  launcher: Pid?,  // the process that started this keeper, for a cancel to see
-  nested: Bool,    // that process has a run's mark
-}
 
 data WaitOptions {
   timeout: Duration?,  // give up after this long, such as 90s or 2h
@@ -51,7 +40,6 @@ data ReadOptions {
 } where bookmark is none or last is none, "--last can't be used with a bookmark"
 
 Action is cli.Cli
-StartOptions is cli.Cli { max_output as "--max-output SIZE" }
 ReadOptions is cli.Cli { bookmark as "-b --bookmark NAME", last as "-n --last N" }
 
 // There's no way round the claims on who may be signaled.
@@ -237,11 +225,10 @@ fn stop_processes(run: Run, job: ProcessId?) {
 }
 
 // The command may follow a `--`.
-fn command_words(rest: cli.Rest) -> keeper.Words {
+fn command_words(rest: cli.Rest) -> Words {
   var words = rest.texts()
   if words.first() == "--" { words.remove(0) }
-  keeper.Words.of(words)
-    else fail error.other("a command is needed, as in `later start RUN make all`")
+  Words.of(words) else fail error.other("a command is needed, as in `later start RUN make all`")
 }
 
 fn perform(action: Action) -> u8 {
@@ -274,20 +261,15 @@ fn perform(action: Action) -> u8 {
 
   match action {
     :start(run, command, options) =>
-      keeper.launch(run.path(), command_words(command), options.grace, options.max_output)
+      keeper.launch(Orders { run: run.path(), command: command_words(command), options })
     :status(run) => return show_status(Run.open(run.path()))
     :wait(run, options) => return wait_for(Run.open(run.path()), options.timeout else forever)
     :read(run, options) => return print_output(Run.open(run.path()), options)
     :follow(run, options, limit) =>
       return follow(Run.open(run.path()), options, limit.timeout else forever)
     :cancel(run) => return cancel(Run.open(run.path()))
-    :keep(run, command, options, origin) => keeper.keep(
-      run.path(),
-      command_words(command),
-      options.grace,
-      options.max_output,
-      if origin.nested { origin.launcher } else { none },
-    )
+    :keep(run, command, options, origin) =>
+      keeper.keep(Orders { run: run.path(), command: command_words(command), options }, origin)
     :gate(_, command) => return keeper.gate(command_words(command))
   }
 

@@ -2,6 +2,7 @@
 import error
 import io
 import unix
+import ./orders
 import ./records { Pid, ProcessId, Scope, mark_variable }
 
 // A process as it was at one moment. One that has exited is seen until its parent collects it.
@@ -232,8 +233,7 @@ pub Linux is Processes {
       fail e
     }
 
-    ["later", "keep", option, ..] = command_line.split(0).list() else return none
-    (try option.strip_prefix("--launcher=")).to_int()
+    orders.launcher_in(command_line)
   }
 
   fn activity(self, id: ProcessId) -> Processes.activity {
