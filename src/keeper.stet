@@ -18,7 +18,7 @@ import unix
 import uuid
 import ./orders { Orders, Origin, Words, keeper_words, program_name }
 import ./processes
-import ./records { Ending, Exit, Receipt, mark_variable }
+import ./records { Ending, Exit, ProcessId, Receipt, Scope, mark_variable }
 import ./runs
 import ./spools { Spool }
 import ./states { State }
@@ -66,91 +66,52 @@ pub fn keep(orders: Orders, origin: Origin) {
 }
 
 fn keep_run(orders: Orders, origin: Origin, signals: sockets.SignalQueue) {
+  // The job only begins, and is only stopped, by a true receipt.
+  claim before save_receipt(into, saved) { was_locked(into) and is_true_receipt(saved, orders) }
   claim before open_gate(_) { save_receipt returned _ }
+  claim before stopping.stop_job(id, scope, _, mark) { was_in_receipt(id, scope, mark) }
 
-  // Whoever can read the receipt finds the lock taken, so a starting run isn't called orphaned.
-  claim before save_receipt(into, _) {
-    any io.Folder.create_new(parent, name) returned made {
-      identical(parent, into)
-        and name == runs.lock_file
-        and any io.File.lock(file, _, is_shared) returned _ {
-          identical(file, made) and not is_shared
-        }
-    }
-  }
+  // The job's pipe is read into just one spool, which is looked for once the job has ended.
+  claim Spool.fill_from.calls.size <= 1
+  claim before Spool.fill_from(spool, pipe) { is_new_spool(spool, orders) and is_output(pipe) }
+  claim before Spool.confirm(spool) { exec.wait_for_end returned _ and was_filled(spool) }
 
-  // The receipt names this process and its child, and a cancel goes to the receipt's job.
-  claim before save_receipt(_, saved) {
-    (last processes.current_scope returned scope and scope == saved.scope)
-      and (any processes.identify(pid) returned id {
-        id == saved.keeper and Process.pid returned pid
-      })
-      and (any processes.identify(pid) returned id { id == saved.job and Exec.pid returned pid })
-  }
-
-  claim before stopping.stop_job(id, scope, _, sought) {
-    any save_receipt(_, saved) returned _ {
-      id == saved.job and scope == saved.scope and sought == saved.mark
-    }
-  }
-
-  // The ending comes after the output, and has the exit that the system reported.
-  claim before save_ending(_, _) { Spool.fill_from returned _ }
-  claim before save_ending(_, ending) {
-    match ending.exit {
-      :code(code) => last exec.wait_for_end returned :exited(code)
-      :signal(signal) => last exec.wait_for_end returned :killed(signal)
-    }
-  }
-
-  // It's canceled exactly if the keeper got SIGTERM. If not, its queue of signals was found
-  // empty after the wait for the job.
-  claim before save_ending(_, ending) {
-    ending.was_canceled == (sockets.SignalQueue.next returned some(:term))
-  }
-
-  claim before save_ending(_, ending) {
-    ending.was_canceled or sockets.SignalQueue.next(wait: 0s) returned none
-  }
-
+  // The ending is true, and its last look for a cancel comes after the wait for the job.
+  claim before save_ending(_, ending) { has_true_exit(ending) }
+  claim before save_ending(_, ending) { has_true_cancel(ending) }
+  claim before save_ending(_, ending) { has_true_output(ending) }
   claim before sockets.SignalQueue.next(_, wait) {
     if wait == 0s { Exec.wait_without_reaping returned _ }
   }
 
-  // A canceled run is over exactly if the last try at stopping it saw all of its processes go.
-  claim before save_ending(_, ending) {
-    State.finished(ending).is_over()
-      == (not ending.was_canceled or last stopping.stop_job returned _)
-  }
-
-  // Its account of the output is that of the one spool that the job's pipe was read into.
-  claim Spool.fill_from.calls.size <= 1
-  claim before Spool.fill_from(spool, pipe) {
-    spool.size == 0 and any stream(_, which) returned opened { which is :output and opened == pipe }
-  }
-
-  claim before save_ending(_, ending) {
-    any Spool.confirm(spool) returned _ {
-      ending.output_bytes == spool.synced_size
-        and ending.is_output_complete == (not spool.has_lost_output and not spool.has_overflowed)
-    }
-  }
-
-  // That spool is looked for once the job has ended, which may be long after its pipe was closed.
-  claim before Spool.confirm(spool) {
-    exec.wait_for_end returned _
-      and any Spool.fill_from(filled, _) returned _ { identical(filled, spool) }
-  }
-
-  // That spool has the limit that was asked for, and the receipt records the same one.
-  claim before Spool.fill_from(spool, _) { spool.limit == orders.options.max_output?.file_size() }
-  claim before save_receipt(_, saved) { saved.max_output == orders.options.max_output }
-
   folder = io.Folder.open_to_edit(orders.run)
-  lock = folder.create_new(runs.lock_file, replacing: none)
-  lock.lock(0s)
+  _lock = take_lock(folder)
   var spool = Spool.create(folder, limit: orders.options.max_output?.file_size())
+  (job, receipt) = begin_job(folder, orders, origin)
+  cancel = watch_job(job, receipt, edit spool, signals)
+  save_ending(folder, conclude(job, cancel, edit spool))
+}
 
+// The lock lasts until the file is dropped.
+fn take_lock(folder: io.Folder) -> io.File {
+  file = folder.create_new(runs.lock_file, replacing: none)
+  file.lock(0s)
+  file
+}
+
+// Whoever can read the receipt finds the lock taken, so a starting run isn't called orphaned.
+spec fn was_locked(folder: io.Folder) -> Bool {
+  any io.Folder.create_new(parent, name) returned made {
+    identical(parent, folder)
+      and name == runs.lock_file
+      and any io.File.lock(file, _, is_shared) returned _ {
+        identical(file, made) and not is_shared
+      }
+  }
+}
+
+// Starts the gate, saves the receipt, and only then lets the gate become the job.
+fn begin_job(folder: io.Folder, orders: Orders, origin: Origin) -> (exec.ChildId, Receipt) {
   mark = "{uuid.v4(Random.bytes(16))}"
   marked = exec.any_env(mark_variable, mark)
 
@@ -178,9 +139,34 @@ fn keep_run(orders: Orders, origin: Origin, signals: sockets.SignalQueue) {
   job = child.into_id()
   open_gate(job)
   io.write_stdout(go_ahead) catch _ {}  // The launcher may have gone with its terminal.
+  (job, receipt)
+}
 
-  // The job isn't collected until both sides are done. Even after its exit it can then vouch for
-  // its session, so a cancel finds the processes that it left behind.
+// It names this process and its child, and has the limit that was asked for.
+spec fn is_true_receipt(saved: Receipt, orders: Orders) -> Bool {
+  (last processes.current_scope returned scope and scope == saved.scope)
+    and (any processes.identify(pid) returned id {
+      id == saved.keeper and Process.pid returned pid
+    })
+    and (any processes.identify(pid) returned id { id == saved.job and Exec.pid returned pid })
+    and saved.max_output == orders.options.max_output
+}
+
+spec fn was_in_receipt(job: ProcessId?, scope: Scope, mark: Text?) -> Bool {
+  any save_receipt(_, saved) returned _ {
+    job == saved.job and scope == saved.scope and mark == saved.mark
+  }
+}
+
+// Spools the output and obeys any cancel, until the run is over. It doesn't collect the job, which
+// even after its exit can vouch for its session, so a cancel finds the processes that it left
+// behind.
+fn watch_job(
+  job: exec.ChildId,
+  receipt: Receipt,
+  edit spool: Spool,
+  signals: sockets.SignalQueue,
+) -> Cancel {
   (_, early_cancel) = tasks.race(
     () => {
       spool.fill_from(stream(job, :output))
@@ -191,18 +177,60 @@ fn keep_run(orders: Orders, origin: Origin, signals: sockets.SignalQueue) {
 
   // At a shutdown the job gets SIGTERM too, and may exit with 0 before the keeper has read its own.
   was_asked_late = early_cancel is :not_asked and receive_cancel(signals, 0s)
-  cancel = if was_asked_late { try_to_stop(receipt) } else { early_cancel }
+  if was_asked_late { try_to_stop(receipt) } else { early_cancel }
+}
 
+// It's empty, and has the limit that was asked for.
+spec fn is_new_spool(spool: Spool, orders: Orders) -> Bool {
+  spool.size == 0 and spool.limit == orders.options.max_output?.file_size()
+}
+
+spec fn is_output(pipe: net.ConnId) -> Bool {
+  any stream(_, which) returned opened { which is :output and opened == pipe }
+}
+
+spec fn was_filled(spool: Spool) -> Bool {
+  any Spool.fill_from(filled, _) returned _ { identical(filled, spool) }
+}
+
+// The job may have closed its pipe long before it ended, so the spool is only looked for now.
+fn conclude(job: exec.ChildId, cancel: Cancel, edit spool: Spool) -> Ending {
   exit = collect(job)
   spool.confirm()
-  save_ending(folder, Ending {
+  Ending {
     exit,
     ended: Clock.now(),
     was_canceled: cancel is not :not_asked,
     may_have_survivors: cancel is :given_up,
     output_bytes: spool.synced_size,
     is_output_complete: spool.is_complete(),
-  })
+  }
+}
+
+// It has the exit that the system reported.
+spec fn has_true_exit(ending: Ending) -> Bool {
+  match ending.exit {
+    :code(code) => last exec.wait_for_end returned :exited(code)
+    :signal(signal) => last exec.wait_for_end returned :killed(signal)
+  }
+}
+
+// It's canceled exactly if the keeper got SIGTERM. If not, its queue of signals was found empty. A
+// canceled run is over exactly if the last try at stopping it saw all of its processes go.
+spec fn has_true_cancel(ending: Ending) -> Bool {
+  ending.was_canceled == (sockets.SignalQueue.next returned some(:term))
+    and (ending.was_canceled or sockets.SignalQueue.next(wait: 0s) returned none)
+    and State.finished(ending).is_over()
+      == (not ending.was_canceled or last stopping.stop_job returned _)
+}
+
+// It comes after the output, and its account of that is the spool's.
+spec fn has_true_output(ending: Ending) -> Bool {
+  Spool.fill_from returned _
+    and any Spool.confirm(spool) returned _ {
+      ending.output_bytes == spool.synced_size
+        and ending.is_output_complete == (not spool.has_lost_output and not spool.has_overflowed)
+    }
 }
 
 // It returns by itself only once it has stopped the job.
