@@ -2,19 +2,18 @@
 import cli
 import error
 import io
+import ./canceling
 import ./following
-import ./interrupts
 import ./keeper
 import ./lines { LineCount }
 import ./orders { Orders, Origin, StartOptions, Words }
 import ./processes
 import ./reading
-import ./records { Ending, ProcessId }
+import ./records { Ending }
 import ./reports
 import ./runs { Run }
 import ./states
 import ./stopping
-import ./surveys
 
 // Starts a long command now, and collects its output and its ending later. RUN is a run's folder.
 type Action =
@@ -49,9 +48,6 @@ claim never uses stopping.ask_keeper except [cancel]
 
 const error_code: u8 = 2
 const closed_pipe_code: u8 = 141  // as after SIGPIPE
-
-// How long `cancel` allows a keeper for saving the ending.
-const ending_wait = 15s
 
 fn show_status(run: Run) -> u8 {
   claim if succeeds and result == 0 {
@@ -165,7 +161,7 @@ fn cancel(run: Run) -> u8 {
       and mark == run.receipt.mark
   }
 
-  state = stop_run(run) catch e {
+  state = canceling.stop_run(run) catch e {
     // An ending that warns of survivors is still reported, with its own code.
     now = run.state()
     if now is not :finished(Ending { may_have_survivors: true, .. }) { fail e }
@@ -179,49 +175,6 @@ fn cancel(run: Run) -> u8 {
   }
 
   if state.is_over() { 0 } else { state.exit_code() }
-}
-
-// Returns the state that the run is left in.
-fn stop_run(run: Run) -> states.State {
-  receipt = run.receipt
-  if run.state() is :running {
-    stopping.ask_keeper(receipt.keeper, receipt.scope)
-
-    // A keeper that has collected its job only tries to save the ending, which may take long.
-    if receipt.mark is not none and processes.find(receipt.job) is none { stop_leftovers(run) }
-    patience = receipt.grace + stopping.kill_wait + keeper.drain_wait + ending_wait
-    _ = run.wait_while(patience, now => now is :running)
-  }
-
-  // The keeper may have died long ago, or just now.
-  state = run.state()
-  if state is :orphaned {
-    stop_processes(run, receipt.job)
-    return run.state()
-  }
-
-  // Even a keeper that was asked may have ended the run before it read the request.
-  if state is :finished(_) | :abandoned { stop_leftovers(run) }
-  if state is :running and receipt.mark is some(mark) and surveys.has_survivors(receipt.job, mark) {
-    fail error.other("some of the job's processes haven't been stopped. Its keeper.log may say why")
-  }
-
-  state
-}
-
-fn stop_leftovers(run: Run) {
-  if processes.current_scope() == run.receipt.scope { stop_processes(run, none) }
-}
-
-// Does what a keeper would. Cancels take turns, or one could resume what another has paused, and
-// two that have the run's mark could pause each other for good. But it's better to go out of turn
-// than not to stop the job.
-fn stop_processes(run: Run, job: ProcessId?) {
-  receipt = run.receipt
-  _turn: io.Lock? = run.folder.lock(receipt.grace + stopping.kill_wait) catch _ { none }
-  interrupts.cancel_and_exit(
-    () => stopping.stop_job(job, receipt.scope, receipt.grace, receipt.mark)
-  )
 }
 
 // The command may follow a `--`.
