@@ -6,7 +6,7 @@ import tasks
 import ./lines
 import ./offsets
 import ./processes { Processes }
-import ./reading { BookmarkName, Turn, has_printed, spool_holds }
+import ./reading { Start, Turn, has_printed, spool_holds }
 import ./runs { Run }
 import ./states { State }
 
@@ -35,31 +35,28 @@ spec fn is_held(turn: Turn?, folder: io.Folder, file: Str) -> Bool {
   turn is some(held) and identical(held.bookmark, folder) and file == reading.offset_file
 }
 
-// Whether `start` is where the user asked to begin.
-spec fn is_start(bookmark: BookmarkName?, last_lines: Size?, start: Size) -> Bool {
-  if bookmark is not none {
-    last reading.load_bookmark returned offset and offset == start
-  } else if last_lines is some(asked) {
-    last lines.start_of_last(_, _, count) returned offset and count == asked and offset == start
-  } else {
-    start == 0
+// Whether this offset is where the user asked to begin.
+spec fn is_start(start: Start, offset: Size) -> Bool {
+  match start {
+    :beginning => offset == 0
+    :last_lines(asked) =>
+      last lines.start_of_last(_, _, count) returned found and count == asked and found == offset
+    :bookmark(_) => last reading.load_bookmark returned found and found == offset
   }
 }
 
 // Returns the state that `wait` would, once it has printed all that was spooled by then.
-pub fn follow(run: Run, bookmark: BookmarkName?, last_lines: Size?, timeout: Duration) -> State {
-  require bookmark is none or last_lines is none
-
+pub fn follow(run: Run, start: Start, timeout: Duration) -> State {
   // It prints each byte of the run's spool from its start, at least to the end of the final state.
   claim before io.File.read_exact(file, _, _) { run.has_opened(runs.spool_file, file) }
   claim every contents: List<u8> {
     if succeeds and spool_holds(contents) {
-      last find_start returned start
+      last find_start returned from
         and last reading.readable_end(_, _, state) returned end
         and state == result
-        and is_start(bookmark, last_lines, start)
+        and is_start(start, from)
         and any Follower.finish(follower, _) returned _ {
-          follower.at >= end and has_printed(contents, start, follower.at)
+          follower.at >= end and has_printed(contents, from, follower.at)
         }
     }
   }
@@ -71,20 +68,20 @@ pub fn follow(run: Run, bookmark: BookmarkName?, last_lines: Size?, timeout: Dur
   }
 
   // It uses the same file as a read does, and only moves that past what it has printed.
-  claim if succeeds and bookmark is some(name) {
+  claim if succeeds and start is :bookmark(name) {
     any offsets.load(folder, file) returned offset {
       reading.is_bookmark(run, name, folder, file) and last reading.load_bookmark returned offset
     }
   }
 
   claim before offsets.save(folder, file, _) {
-    bookmark is some(name) and reading.is_bookmark(run, name, folder, file)
+    start is :bookmark(name) and reading.is_bookmark(run, name, folder, file)
   }
 
   claim before offsets.save(_, _, offset) {
     every contents: List<u8> {
       if spool_holds(contents) {
-        last reading.load_bookmark returned start and has_printed(contents, start, offset)
+        last reading.load_bookmark returned from and has_printed(contents, from, offset)
       }
     }
   }
@@ -109,21 +106,21 @@ pub fn follow(run: Run, bookmark: BookmarkName?, last_lines: Size?, timeout: Dur
   ]
 
   deadline = Clock.monotonic() + timeout
-  turn = if bookmark is some(name) { some(reading.take_turn(run, name)) } else { none }
+  turn = if start is :bookmark(name) { some(reading.take_turn(run, name)) } else { none }
   spool = run.folder.open(runs.spool_file)
 
   // The first look is also the last if the time was up before it.
   has_time = Clock.monotonic() < deadline
   var state = run.state()
   var end = reading.readable_end(run, spool, state)
-  start = find_start(turn, last_lines, spool, end)
+  from = find_start(start, turn, spool, end)
 
   var follower = Follower {
     run,
     spool,
-    at: start,
+    at: from,
     turn,
-    saved_offset: start,
+    saved_offset: from,
     next_save: Clock.monotonic() + save_interval,
   }
 
@@ -132,9 +129,12 @@ pub fn follow(run: Run, bookmark: BookmarkName?, last_lines: Size?, timeout: Dur
   state
 }
 
-fn find_start(turn: Turn?, last_lines: Size?, spool: io.File, end: Size) -> Size {
-  if turn is some(held) { return reading.load_bookmark(held.bookmark) }
-  if last_lines is some(count) { lines.start_of_last(spool, end, count) } else { 0 }
+fn find_start(start: Start, turn: Turn?, spool: io.File, end: Size) -> Size {
+  match start {
+    :beginning => 0
+    :last_lines(count) => lines.start_of_last(spool, end, count)
+    :bookmark(_) => reading.load_bookmark(turn?.bookmark else panic("its turn has been taken"))
+  }
 }
 
 // Returns the final state, and how far to print. The wait has a task of its own, so that a slow
@@ -158,6 +158,8 @@ fn Follower.watch(edit self, deadline: MonotonicTime) -> (State, Size) {
   ).1
 }
 
+// The other task of `watch` keeps track of the state, and cancels this one when the run is no
+// longer active. Until then, all that's in the spool counts as output, so this only needs its size.
 fn Follower.print_until_canceled(edit self) {
   claim if succeeds { has_printed_spool(old @at, @at) }
   claim before offsets.save(folder, file, offset) {
@@ -167,7 +169,7 @@ fn Follower.print_until_canceled(edit self) {
   while tasks.yield_now() {
     invariant has_printed_spool(old @at, @at)
 
-    size = @run.spooled_bytes(:running)
+    size = @run.spool_size()
     @check_uncut(size)
     if @at < size {
       // A cancel would tear a write that's blocked.

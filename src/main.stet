@@ -8,7 +8,7 @@ import ./keeper
 import ./lines { LineCount }
 import ./orders { Orders, Origin, StartOptions, Words }
 import ./processes
-import ./reading
+import ./reading { Start }
 import ./records { Ending }
 import ./reports
 import ./runs { Run }
@@ -72,25 +72,22 @@ fn wait_for(run: Run, timeout: Duration) -> u8 {
   state.exit_code()
 }
 
-fn print_output(run: Run, options: ReadOptions) -> u8 {
-  claim if succeeds and result == 0 {
-    was_no_output_recorded()
-      or if options.bookmark is some(asked) {
-        reading.print_onward(name: asked) returned _
-      } else if options.last is some(asked) {
-        reading.print_last(count: asked.count) returned _
-      } else {
-        reading.print_all returned _
-      }
+// The command line has two options for this one choice, and they go no further than here.
+fn ReadOptions.start(self) -> Start {
+  claim match result {
+    :beginning => @bookmark is none and @last is none
+    :last_lines(count) => @last?.count == count
+    :bookmark(name) => @bookmark == name
   }
 
-  (if options.bookmark is some(name) {
-    reading.print_onward(run, name)
-  } else if options.last is some(wanted) {
-    reading.print_last(run, wanted.count)
-  } else {
-    reading.print_all(run)
-  }) catch io.Error(e) {
+  if @bookmark is some(name) { return :bookmark(name) }
+  if @last is some(wanted) { :last_lines(wanted.count) } else { :beginning }
+}
+
+fn print_output(run: Run, start: Start) -> u8 {
+  claim if succeeds and result == 0 { was_no_output_recorded() or reading.was_printed_from(start) }
+
+  reading.print_from(run, start) catch io.Error(e) {
     if e.reason is :closed { return closed_pipe_code }
     _ = excuse_missing_spool(run, e)
   }
@@ -98,7 +95,7 @@ fn print_output(run: Run, options: ReadOptions) -> u8 {
   0
 }
 
-fn follow(run: Run, options: ReadOptions, timeout: Duration) -> u8 {
+fn follow(run: Run, start: Start, timeout: Duration) -> u8 {
   claim if succeeds and result == 0 {
     any Run.ending(_, _) returned some(ending) {
       states.is_success(ending)
@@ -106,13 +103,10 @@ fn follow(run: Run, options: ReadOptions, timeout: Duration) -> u8 {
     }
   }
 
-  claim before following.follow(_, bookmark, last_lines, _) {
-    bookmark == options.bookmark and last_lines == options.last?.count
-  }
-
+  claim before following.follow(_, asked, _) { asked == start }
   claim never uses Stdout except [following.follow]
 
-  state = following.follow(run, options.bookmark, options.last?.count, timeout) catch io.Error(e) {
+  state = following.follow(run, start, timeout) catch io.Error(e) {
     if e.reason is :closed { return closed_pipe_code }
     excuse_missing_spool(run, e) catch io.Error { reason: :missing, .. } {
       fail error.other("the run's folder, or a file in it, has been removed: {e}")
@@ -203,11 +197,11 @@ fn perform(action: Action) -> u8 {
 
   // A read, a follow and a cancel are carried out as asked, and their codes are passed on.
   claim if succeeds and action is :read(_, options) {
-    any print_output(_, asked) returned code { asked == options and code == result }
+    any print_output(_, asked) returned code { asked == options.start() and code == result }
   }
 
   claim if succeeds and action is :follow(_, options, _) {
-    any follow(_, asked, _) returned code { asked == options and code == result }
+    any follow(_, asked, _) returned code { asked == options.start() and code == result }
   }
 
   claim if succeeds and action is :cancel(_) { last cancel returned code and code == result }
@@ -217,9 +211,9 @@ fn perform(action: Action) -> u8 {
       keeper.launch(Orders { run: run.path(), command: command_words(command), options })
     :status(run) => return show_status(Run.open(run.path()))
     :wait(run, options) => return wait_for(Run.open(run.path()), options.timeout else forever)
-    :read(run, options) => return print_output(Run.open(run.path()), options)
+    :read(run, options) => return print_output(Run.open(run.path()), options.start())
     :follow(run, options, limit) =>
-      return follow(Run.open(run.path()), options, limit.timeout else forever)
+      return follow(Run.open(run.path()), options.start(), limit.timeout else forever)
     :cancel(run) => return cancel(Run.open(run.path()))
     :keep(run, command, options, origin) =>
       keeper.keep(Orders { run: run.path(), command: command_words(command), options }, origin)

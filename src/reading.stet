@@ -9,6 +9,9 @@ import ./states { State }
 
 pub type BookmarkName = Text where is_file_name(it), "has to be a name with no slash"
 
+// Where the user asked a read or a follow to begin.
+pub type Start = beginning | last_lines(Size) | bookmark(BookmarkName)
+
 // Nobody else can use the bookmark until this is dropped.
 pub type Turn { pub readonly bookmark: io.Folder, _lock: io.Lock }
 
@@ -38,7 +41,23 @@ pub spec fn has_printed(contents: [u8], start: Size, end: Size) -> Bool {
   }
 }
 
-pub fn print_all(run: Run) {
+pub fn print_from(run: Run, start: Start) {
+  match start {
+    :beginning => print_all(run)
+    :last_lines(count) => print_last(run, count)
+    :bookmark(name) => print_onward(run, name)
+  }
+}
+
+pub spec fn was_printed_from(start: Start) -> Bool {
+  match start {
+    :beginning => print_all returned _
+    :last_lines(asked) => print_last(count: asked) returned _
+    :bookmark(asked) => print_onward(name: asked) returned _
+  }
+}
+
+fn print_all(run: Run) {
   // It prints all that can be read of the run's spool, and moves no bookmark.
   claim before io.File.read_exact(file, _, _) { run.has_opened(runs.spool_file, file) }
   claim before readable_end(_, _, state) { last Run.state returned seen and seen == state }
@@ -54,7 +73,7 @@ pub fn print_all(run: Run) {
   print_range(spool, 0, readable_end(run, spool, run.state()))
 }
 
-pub fn print_last(run: Run, count: Size) {
+fn print_last(run: Run, count: Size) {
   // It prints the last lines of what `print_all` would, and moves no bookmark.
   claim before io.File.read_exact(file, _, _) { run.has_opened(runs.spool_file, file) }
   claim before readable_end(_, _, state) { last Run.state returned seen and seen == state }
@@ -80,7 +99,7 @@ pub spec fn is_bookmark(run: Run, name: BookmarkName, folder: io.Folder, file: S
   }
 }
 
-pub fn print_onward(run: Run, name: BookmarkName) {
+fn print_onward(run: Run, name: BookmarkName) {
   // It prints all that's waiting in the run's spool, and moves the bookmark past just that.
   claim before io.File.read_exact(file, _, _) { run.has_opened(runs.spool_file, file) }
   claim before readable_end(_, _, state) { last Run.state returned seen and seen == state }

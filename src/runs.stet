@@ -158,9 +158,12 @@ pub fn Run.spooled_bytes(self, state: State) -> Size {
   match state {
     :finished(ending) => ending.output_bytes
     :lost => offsets.load(@folder, synced_file)
-    :running | :orphaned | :abandoned | :unreachable => @folder.open(spool_file).size()
+    :running | :orphaned | :abandoned | :unreachable => @spool_size()
   }
 }
+
+// It opens the spool afresh, so it fails once that has been removed.
+pub fn Run.spool_size(self) -> Size { @folder.open(spool_file).size() }
 
 // Returns none only if the file is missing.
 fn read_record<T: Json + Owned>(folder: io.Folder, name: Str) -> T? {
