@@ -1,6 +1,7 @@
 // Runs the real main on run folders that are written by hand, which also pins down their format.
 import unix { FakeProcess }
 import server/scenarios { CommandResult, remove_file, run_command, start_command, write_file }
+import ./proc_files { stat_line }
 import ./processes
 
 with scenarios,
@@ -23,7 +24,7 @@ fn write_ending(exit: Str, was_canceled: Bool = false, is_output_complete: Bool 
 }
 
 fn write_process(start_time: Int) {
-  write_file("/proc/77/stat", "77 (sh) S 1 77 77 0 -1 0 0 0 0 0 0 0 0 0 20 0 1 0 {start_time} 0\n")
+  write_file("/proc/77/stat", stat_line(parent: 1, group: 77, session: 77, start_time: start_time))
 }
 
 // The run q3 has no keeper and no ending.
@@ -99,7 +100,7 @@ test "with no ending, the start time and the boot decide" {
     expect_status(5, "abandoned:")
 
     write_process(start_time: 500)
-    write_file("/proc/1/stat", "1 (init) S 0 1 1 0 -1 0 0 0 0 0 0 0 0 0 20 0 1 0 9 0\n")
+    write_file("/proc/1/stat", stat_line(pid: 1, name: "init"))
     expect_status(7, "unreachable:")
     write_file("/proc/sys/kernel/random/boot_id", "boot-2\n")
     expect_status(6, "lost:")

@@ -4,6 +4,7 @@ import io
 import unix
 import ./orders
 import ./records { Pid, ProcessId, Scope, mark_variable }
+import ./stat_lines { Image, StatLine }
 
 // A process as it was at one moment. One that has exited is seen until its parent collects it.
 pub data Sighting { id: ProcessId, parent: Int, group: Int, session: Int, has_exited: Bool }
@@ -215,7 +216,7 @@ pub Linux is Processes {
       fail e
     }
 
-    seen = parse_stat(stat) else fail io.error(path, :invalid)
+    seen = StatLine(stat).sighting() else fail io.error(path, :invalid)
     if seen.id.pid != pid { fail io.error(path, :invalid) }
     seen
   }
@@ -246,9 +247,7 @@ pub Linux is Processes {
   }
 
   fn masks_term(self, pid: Pid) -> Bool fails io.Error {
-    path: Path = "/proc/{pid}/stat"
-    mask = parse_signal_mask(read_proc_file(path)) else fail io.error(path, :invalid)
-    (mask & (1 << (unix.SignalKind.term.number - 1))) != 0
+    read_stat("/proc/{pid}/stat", line => line.masks_term())
   }
 
   // The system checks the start time and sends the signal through one handle to the process.
@@ -272,26 +271,14 @@ pub Linux is Processes {
 fn read_activity(pid: Pid) -> Processes.activity fails io.Error {
   var is_running = false
   for thread in io.list_names("/proc/{pid}/task") {
-    path: Path = "/proc/{pid}/task/{thread}/stat"
-    stat = read_proc_file(path)
-    state = stat.cut_last(')').1?.words().first() else fail io.error(path, :invalid)
-    if state == "D" { return :blocked }
-    if state is not "T" | "t" | "Z" | "X" { is_running = true }
+    match read_stat("/proc/{pid}/task/{thread}/stat", line => line.thread_state()) {
+      :blocked => return :blocked
+      :running => is_running = true
+      :paused | :exited => {}
+    }
   }
 
   if is_running { :running } else { :paused }
-}
-
-fn parse_signal_mask(stat: [u8]) -> u64? {
-  (try (try stat.cut_last(')').1).words().get(29)).to_u64()
-}
-
-// What a stat file says of the program in a thread's memory.
-data Image {
-  has_memory: Bool,  // The kernel's own threads have none, and nor has one that's exiting.
-  code_start: u64,   // This is 0 until the program has been loaded, along with its variables.
-  variables_start: u64,
-  variables_end: u64,
 }
 
 fn read_marking(pid: Pid, entry: Str) -> Processes.marking fails io.Error {
@@ -328,19 +315,11 @@ fn read_thread_marking(thread: Path, entry: Str) -> Processes.marking fails io.E
   if image.code_start != 0 and read_image(thread) == image { :unmarked } else { :changing }
 }
 
-fn read_image(thread: Path) -> Image {
-  path: Path = "{thread}/stat"
-  parse_image(read_proc_file(path)) else fail io.error(path, :invalid)
-}
+fn read_image(thread: Path) -> Image { read_stat("{thread}/stat", line => line.image()) }
 
-fn parse_image(stat: [u8]) -> Image? {
-  fields = (try stat.cut_last(')').1).words().list()
-  Image {
-    has_memory: (try fields.get(20)) != "0",
-    code_start: try (try fields.get(23)).to_u64(),
-    variables_start: try (try fields.get(47)).to_u64(),
-    variables_end: try (try fields.get(48)).to_u64(),
-  }
+fn read_stat<T: Plain>(path: Path, pick: fn(StatLine) -> T?) -> T {
+  line = read_proc_file(path)
+  pick(StatLine(line)) else fail io.error(path, :invalid)
 }
 
 // These files are one short line.
@@ -362,24 +341,4 @@ fn read_beginning(path: Path) -> List<u8> {
   }
 
   contents
-}
-
-// Reads a line of /proc/PID/stat. The name in it is the process's own choice, and may hold spaces
-// and parentheses, so fields are counted from the last parenthesis.
-fn parse_stat(stat: [u8]) -> Sighting? {
-  (before, after_name) = stat.cut_last(')')
-  fields = (try after_name).words().list()
-  [state, parent, group, session, ..] = fields else return none
-  thread_count = try (try fields.get(17)).to_int()
-  start_time = try (try fields.get(19)).to_int()
-  pid = try Pid.of(try before.cut(' ').0.to_int())
-
-  Sighting {
-    id: ProcessId { pid, start_time },
-    parent: try parent.to_int(),
-    group: try group.to_int(),
-    session: try session.to_int(),
-    // A process whose first thread has ended shows as a zombie while its other threads work on.
-    has_exited: (state == "Z" or state == "X") and thread_count <= 1,
-  }
 }

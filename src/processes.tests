@@ -1,15 +1,12 @@
 import system { FakeDisk }
 import unix { FakeProcess }
-
-fn stat_line(name: Str, state: Str = "S", thread_count: Int = 1) -> Text {
-  "77 ({name}) {state} 70 71 72 0 -1 4194304 98 0 1 0 0 0 0 0 20 0 {thread_count} 0 23115 3133440 381\n"
-}
+import ./proc_files { stat_line, zero_separated }
 
 const job = ProcessId { pid: 77, start_time: 23115 }
 
 fn proc_files() -> FakeDisk {
   var disk = FakeDisk.new()
-  disk.files["/proc/77/stat"] = copy stat_line("sleep").bytes
+  disk.files["/proc/77/stat"] = stat_line()
   disk.files["/proc/sys/kernel/random/boot_id"] = copy "boot-1\n".bytes
   disk
 }
@@ -18,16 +15,6 @@ with Fs, Disk, FileInfo, FileControl = proc_files(),
   Process, ProcessControl = FakeProcess { live_pids: [77] },
   Processes = Linux {}
 
-test "a process can't disguise itself by its name" (name: Text) {
-  expected = Sighting { id: job, parent: 70, group: 71, session: 72, has_exited: false }
-  expect parse_stat(stat_line(name)) == expected
-  expect parse_stat(stat_line("{name}) Z 1 1 (")) == expected
-}
-
-test "a line that's cut short isn't read" {
-  expect parse_stat(each("", "77 (sleep", "77 (sleep) S 70 71 72 0")) is none
-}
-
 test "a process with the same pid and another start time isn't the job" {
   expect presence(job) is :alive
   expect presence(ProcessId { ..job, start_time: 23114 }) is :gone
@@ -35,15 +22,15 @@ test "a process with the same pid and another start time isn't the job" {
 }
 
 test "a zombie isn't alive, unless it still has threads" {
-  Fs.files["/proc/77/stat"] = copy stat_line("sleep", "Z").bytes
+  Fs.files["/proc/77/stat"] = stat_line(state: "Z")
   expect presence(job) is :gone
-  Fs.files["/proc/77/stat"] = copy stat_line("sleep", "Z", 3).bytes
+  Fs.files["/proc/77/stat"] = stat_line(state: "Z", thread_count: 3)
   expect presence(job) is :alive
 }
 
 test "the scope has the boot, and the start of process 1 if that can be seen" {
   expect current_scope() == Scope { boot_id: "boot-1", init_start_time: none }
-  Fs.files["/proc/1/stat"] = copy stat_line("init").replace("77", "1").bytes
+  Fs.files["/proc/1/stat"] = stat_line(pid: 1, name: "init")
   expect current_scope() == Scope { boot_id: "boot-1", init_start_time: 23115 }
 }
 
@@ -65,8 +52,8 @@ test "a failed read is an error, unless the process ended just then" {
 }
 
 test "a read that stops early isn't taken for another process" {
-  line = stat_line("sleep")
-  Fs.files["/proc/77/stat"] = copy line.bytes[..each(0..line.size)]
+  line = stat_line()
+  Fs.files["/proc/77/stat"] = copy line[..each(0..line.size)]
   expect presence(job) fails _
 }
 
@@ -75,18 +62,9 @@ test "a read that stops early isn't taken for another boot" {
   expect current_scope() fails _
 }
 
-// A whole line, as Linux writes it.
-fn long_stat(memory: Int = 4059136, code_start: Int = 9433, signal_mask: Int = 0) -> List<u8> {
-  concat([
-    "77 (sleep) S 70 71 72 0 -1 4194304 421 0 1 0 0 0 0 0 20 0 1 0 23115 {memory} 729 ",
-    "18446744073709551615 {code_start} 9500 1407 0 0 0 {signal_mask} 0 0 1 0 0 17 1 0 0 0 0 0 ",
-    "9600 9700 9800 1410 1420 1420 1490 0\n",
-  ])
-}
-
 fn write_thread(folder: Str, variables: Str) {
-  Fs.files["{folder}/stat"] = long_stat()
-  Fs.files["{folder}/environ"] = variables.bytes.map(byte => if byte == '|' { 0 } else { byte })
+  Fs.files["{folder}/stat"] = stat_line()
+  Fs.files["{folder}/environ"] = zero_separated(variables)
 }
 
 fn marking_of(variables: Str) -> Processes.marking {
@@ -118,13 +96,13 @@ test "a process that ends as its variables are read has gone" {
 
 test "a process that's loading a program isn't taken for unmarked" {
   write_thread("/proc/77", "")
-  Fs.files["/proc/77/stat"] = long_stat(code_start: 0)
+  Fs.files["/proc/77/stat"] = stat_line(code_start: 0)
   expect find_marked("m1") == Search { found: [], is_complete: false }
 }
 
 test "a process whose first thread has ended shows its mark through another" {
-  Fs.files["/proc/77/stat"] = long_stat(memory: 0, code_start: 0)
-  Fs.files["/proc/77/task/77/stat"] = long_stat(memory: 0, code_start: 0)
+  Fs.files["/proc/77/stat"] = stat_line(memory: 0, code_start: 0)
+  Fs.files["/proc/77/task/77/stat"] = stat_line(memory: 0, code_start: 0)
   expect Processes.marking(77, "m1") is :gone
   write_thread("/proc/77/task/78", "LATER_RUN=m1|")
   expect Processes.marking(77, "m1") is :marked
@@ -139,7 +117,7 @@ test "the child of a process that went before it was read is found" {
 
 fn activity_of(states: Str) -> Processes.activity {
   for at, state in states.words().list() {
-    Fs.files["/proc/77/task/{77 + at}/stat"] = copy stat_line("a) T (b", state).bytes
+    Fs.files["/proc/77/task/{77 + at}/stat"] = stat_line(name: "a) T (b", state: state)
   }
 
   Processes.activity(job)
@@ -161,12 +139,12 @@ test "a process is paused only once none of its threads can run" {
 
 test "SIGTERM is told from the other signals in a mask" {
   (mask, expected) = each((0, false), (16384, true), (2147483647, true), (2147467263, false))
-  Fs.files["/proc/77/stat"] = long_stat(signal_mask: mask)
+  Fs.files["/proc/77/stat"] = stat_line(signal_mask: mask)
   expect Processes.masks_term(77) == expected
 }
 
 fn launcher_of(command_line: Str) -> Int? {
-  Fs.files["/proc/77/cmdline"] = command_line.bytes.map(byte => if byte == '|' { 0 } else { byte })
+  Fs.files["/proc/77/cmdline"] = zero_separated(command_line)
   Processes.launcher(77)
 }
 
