@@ -9,5 +9,5 @@ limits src/main.stet
 
   // Every signal goes through the check of a pid and its start time.
   only src/stopping may use src/processes.Processes.signal
-  only src/processes may use ProcessControl
+  only src/linux may use ProcessControl
   nobody may use Exec.signal

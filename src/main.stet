@@ -6,6 +6,7 @@ import ./canceling
 import ./following
 import ./keeper
 import ./lines { LineCount }
+import ./marks
 import ./orders { Orders, Origin, StartOptions, Words }
 import ./processes
 import ./reading { Start }
@@ -141,7 +142,7 @@ fn cancel(run: Run) -> u8 {
 
   // In the run's boot and container, a whole search has to have found its mark on nobody alive.
   claim if succeeds and result == 0 and run.receipt.mark is some(mark) {
-    processes.was_mark_seen_gone(mark)
+    marks.was_mark_seen_gone(mark)
       or any processes.current_scope() returned scope { scope != run.receipt.scope }
   }
 

@@ -1,12 +1,11 @@
 // Runs the real main on run folders that are written by hand, which also pins down their format.
 import unix { FakeProcess }
 import server/scenarios { CommandResult, remove_file, run_command, start_command, write_file }
+import ./linux
 import ./proc_files { stat_line }
 import ./processes
 
-with scenarios,
-  Process, ProcessControl = FakeProcess.new(),
-  processes.Processes = processes.Linux {}
+with scenarios, Process, ProcessControl = FakeProcess.new(), processes.Processes = linux.Linux {}
 
 const receipt = """
   \{"command":["sh","-c","make all"],"started":"2027-01-05T10:00:00Z",

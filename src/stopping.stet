@@ -9,6 +9,7 @@ import error
 import tasks
 import unix
 import ./generations
+import ./marks
 import ./processes { Processes }
 import ./records { ProcessId, Scope }
 import ./surveys {
@@ -50,7 +51,7 @@ pub fn stop_job(job: ProcessId?, scope: Scope, grace: Duration, mark: Text? = no
   // It succeeds only once the job has been seen gone, and so has all that a survey ever found,
   // apart from another run's keeper.
   claim if succeeds and job is some(id) { processes.was_seen_gone(id) }
-  claim if succeeds and mark is some(value) { processes.was_mark_seen_gone(value) }
+  claim if succeeds and mark is some(value) { marks.was_mark_seen_gone(value) }
   claim if succeeds {
     every id: ProcessId { not was_found(id) or is_written_off(id) }
   }

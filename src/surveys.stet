@@ -3,6 +3,7 @@
 part sparing
 
 import error
+import ./marks
 import ./processes { Processes, Sighting }
 import ./records { ProcessId }
 
@@ -71,12 +72,12 @@ pub fn Survey.news(self, known: [Member]) -> List<Member> {
 // Returns the known members that are still there, those that they lead to, and all that are marked.
 pub fn survey(known: [Member], mark: Text?) -> Survey {
   claim before find_kin(from) { from == known }
-  claim before processes.find_marked(asked) { mark is some(value) and asked == value }
+  claim before marks.find_marked(asked) { mark is some(value) and asked == value }
   claim if succeeds {
     every found in result.members {
       (any find_kin(_) returned led_to { led_to.has(found) })
         or (not found.is_relative
-          and any processes.find_marked(_) returned search { search.found.has(found.seen) })
+          and any marks.find_marked(_) returned search { search.found.has(found.seen) })
     }
   }
 
@@ -88,7 +89,7 @@ pub fn survey(known: [Member], mark: Text?) -> Survey {
   }
 
   claim if succeeds and mark is some(value) {
-    last processes.find_marked(asked) returned search
+    last marks.find_marked(asked) returned search
       and asked == value
       and result.is_complete == search.is_complete
       and every process in search.found { has_process(result.members, process.id) }
@@ -98,7 +99,7 @@ pub fn survey(known: [Member], mark: Text?) -> Survey {
   wanted = mark else return Survey { members, is_complete: true }
 
   // This comes last, so that a short-lived process is still there when it's signaled.
-  marked = processes.find_marked(wanted)
+  marked = marks.find_marked(wanted)
   others = marked.found.filter(seen => not members.any(member => member.seen.id == seen.id))
   Survey {
     members: members + others.map(seen => Member { seen, is_relative: false }),

@@ -1,6 +1,9 @@
 import system { FakeDisk }
 import unix { FakeProcess }
+import ./marks { Search, find_marked }
 import ./proc_files { stat_line, zero_separated }
+import ./processes { current_scope, presence, scan }
+import ./records { Scope }
 
 const job = ProcessId { pid: 77, start_time: 23115 }
 
