@@ -1,271 +1,13 @@
-// Runs `stop_job` against a model of Linux's process table, which has so few pids that they're soon
-// reused, and which changes between any two calls.
-import io
-import sim
-import ./processes { Sighting }
+// Runs `stop_job` against the model in process_table.tests.
+import ./process_table {
+  Event, StartStep, Table, here, inner_job_pid, inner_keeper_pid, job, launcher_pid, our_mark,
+}
 import ./records { Pid }
 
-type FewPids = Int where 2 <= it <= 6
-
-data Entry {
-  seen: Sighting,
-  is_ours: Bool,
-  ignores_term: Bool = false,
-  mark: Text? = none,
-  awaits: Int? = none,  // It goes on to its next step once this pid has gone.
-  has_job_control: Bool = false,  // It also does so if a child is paused.
-  lag: u8 = 0,  // for how many calls it works on after SIGSTOP, as its other threads would
-  is_blocked: Bool = false,  // If so, it never pauses.
-  pauses_in: Int? = none,
-  starts_step_at: Int? = none,  // the number of a call, or the first after it that finds it running
-  is_shell: Bool = false,       // If so, it masks SIGTERM for a few calls before that step.
-  masks_term: Bool = false,
-  launcher: Int? = none,  // If it's a keeper, this pid started it.
-  is_paused: Bool = false,
-  has_term: Bool = false,  // which it acts on once it's no longer paused
-}
-
-type Event =
-  | nothing
-  | exit(FewPids)
-  | leave_session(FewPids)
-  | fork(parent: FewPids, child: FewPids)
-  | stranger(FewPids)
-  | strangers_take_over(FewPids)  // It exits, and a stranger with a child gets its pid if it can.
-
-// What the job's `later start` does, in order.
-type StartStep = launch | fork_keeper | leave_session | become_keeper | fork_job | succeed
-
-const launcher_pid = 20
-const inner_keeper_pid = 21
-const inner_job_pid = 22
-
-shared type Table {
-  entries: Map<Int, Entry> = Map(),
-  events: List<Event> = [],
-  tick: Int = 0,
-  is_unkillable: Bool = false,
-  hidden_pid: Int? = none,
-  changing_pid: Int? = none,
-  received: List<(Entry, unix.SignalKind)> = [],
-  call_count: Int = 0,
-  start_steps: List<(StartStep, Int)> = [],  // what's left of a start, and the calls before each
-  has_started: Bool = false,
-  early_steps: List<Int> = [],  // those that were started before their parent was told to stop
-  set_off: List<Int> = [],      // those who acted on what was done to another
-}
-
-// As in Linux, a pid isn't free while a session still goes by it.
-fn Table.add(
-  edit self,
-  pid: Pid,
-  parent: Int,
-  session: Int,
-  is_ours: Bool,
-  ignores_term: Bool = false,
-  mark: Str? = none,
-) {
-  if @entries.any((used, entry) => used == pid or entry.seen.session == pid) { return }
-  @tick += 1
-  seen = Sighting {
-    id: ProcessId { pid, start_time: @tick },
-    parent,
-    group: session,
-    session,
-    has_exited: false,
-  }
-
-  @entries[pid] = Entry { seen, is_ours, ignores_term, mark }
-}
-
-fn Table.remove(edit self, pid: Int) {
-  @entries.swap_remove(pid)
-  for other, edit entry in @entries {
-    if entry.seen.parent == pid { entry.seen.parent = 1 }
-    if entry.awaits == pid and not entry.is_paused { @set_off.push(other) }
-  }
-}
-
-fn Table.fork(edit self, parent_pid: Int, pid: Pid) {
-  parent = copy @entries.get(parent_pid) else return
-  @add(pid, parent_pid, parent.seen.session, parent.is_ours, parent.ignores_term, parent.mark)
-}
-
-fn Table.pause(edit self, pid: Int) {
-  @entries[pid].is_paused = true
-  @entries[pid].pauses_in = none
-  parent = @entries[pid].seen.parent
-  if @entries.get(parent) is some(Entry { has_job_control: true, is_paused: false, .. }) {
-    @set_off.push(parent)
-  }
-}
-
-// A step's pid is 100 more than its parent's. Each early one starts another, up to a point.
-fn Table.start_step(edit self, parent: Int) {
-  @entries[parent].starts_step_at = none
-  @entries[parent].masks_term = false
-  @fork(parent, parent + 100)
-  if @received.any(((entry, kind)) => entry.seen.id.pid == parent and kind is :term) { return }
-  @early_steps.push(parent + 100)
-  if parent < 200 { @entries[parent + 100].starts_step_at = @call_count * 5 / 4 }
-}
-
-fn Table.work(edit self, pid: Int) {
-  edit entry = @entries[pid]
-  at = entry.starts_step_at else return
-  if @call_count < at { return }
-  if entry.is_shell and not entry.masks_term {
-    entry.masks_term = true
-    entry.starts_step_at = @call_count + 8
-    return
-  }
-
-  @start_step(pid)
-  if @entries[pid].has_term { @remove(pid) }
-}
-
-fn Table.advance_start(edit self) {
-  (step, delay) = @start_steps.first() else return
-  if delay > 0 {
-    @start_steps[0].1 -= 1
-    return
-  }
-
-  actor = match step {
-    :launch => 2
-    :fork_keeper | :succeed => launcher_pid
-    :leave_session | :become_keeper | :fork_job => inner_keeper_pid
-  }
-
-  if @entries.get(actor)?.is_paused != false { return }
-  @start_steps.remove(0)
-  match step {
-    :launch => @fork(actor, launcher_pid)
-    :fork_keeper => @fork(actor, inner_keeper_pid)
-    :leave_session => @entries[actor].seen.session = actor
-    :become_keeper => {
-      @entries[actor].mark = none
-      @entries[actor].launcher = launcher_pid
-    }
-    :fork_job => @add(inner_job_pid, actor, inner_job_pid, is_ours: false, mark: "inner")
-    :succeed => {
-      @remove(actor)
-      @has_started = true
-    }
-  }
-}
-
-fn Table.play_next_event(edit self) {
-  @call_count += 1
-  @advance_start()
-  for pid in @entries.keys() {
-    if not @entries[pid].is_paused { @work(pid) }
-    calls = @entries.get(pid)?.pauses_in else continue
-    if calls == 0 { @pause(pid) } else { @entries[pid].pauses_in = calls - 1 }
-  }
-
-  match @events.pop() else :nothing {
-    :nothing => {}
-    :exit(pid) => @remove(pid)
-    :leave_session(pid) => if edit @entries.get(pid) is some(entry) { entry.seen.session = pid }
-    :fork(parent, child) => @fork(parent, child)
-    :stranger(pid) => @add(pid, 1, pid, is_ours: false)
-    :strangers_take_over(pid) => {
-      @remove(pid)
-      @add(pid, 1, pid, is_ours: false)
-      @fork(pid, 6)
-    }
-  }
-}
-
-Table is Processes {
-  fn boot_id(self) -> Text fails io.Error {
-    if sim.should_fail("boot_id") { fail io.error("/proc", :too_many) }
-    "boot-1"
-  }
-
-  fn pids(edit self) -> Processes.pids {
-    @play_next_event()
-    if sim.should_fail("pids") { return :failed(io.error("/proc", :too_many)) }
-    :listed(@entries.keys().filter_map(pid => Pid.of(pid)))
-  }
-
-  fn look(edit self, pid: Pid) -> Sighting? fails io.Error {
-    @play_next_event()
-    if sim.should_fail("look") { fail io.error("/proc", :too_many) }
-    if @entries.has(pid) and @hidden_pid == pid { fail io.error("/proc", :denied) }
-    @entries.get(pid)?.seen
-  }
-
-  fn marking(edit self, pid: Pid, mark: Str) -> Processes.marking {
-    @play_next_event()
-    if sim.should_fail("marking") { return :failed(io.error("/proc", :too_many)) }
-    if @changing_pid == pid or sim.should_fail("exec") { return :changing }
-    entry = @entries.get(pid) else return :gone
-    if entry.mark == mark { :marked } else { :unmarked }
-  }
-
-  fn launcher(edit self, pid: Pid) -> Int? fails io.Error {
-    @play_next_event()
-    if sim.should_fail("launcher") { fail io.error("/proc", :too_many) }
-    @entries.get(pid)?.launcher
-  }
-
-  fn activity(edit self, id: ProcessId) -> Processes.activity {
-    @play_next_event()
-    if sim.should_fail("activity") { return :failed(io.error("/proc", :too_many)) }
-    entry = @entries.get(id.pid) else return :paused
-    if entry.seen.id != id or entry.is_paused { return :paused }
-    if entry.is_blocked { :blocked } else { :running }
-  }
-
-  fn masks_term(edit self, pid: Pid) -> Bool fails io.Error {
-    @play_next_event()
-    if sim.should_fail("masks_term") { fail io.error("/proc", :too_many) }
-    @entries.get(pid)?.masks_term == true
-  }
-
-  fn signal(edit self, id: ProcessId, kind: unix.SignalKind) -> Processes.signal {
-    @play_next_event()
-    entry = copy @entries.get(id.pid) else return :gone
-    if entry.seen.id != id { return :gone }
-    if @is_unkillable or sim.should_fail("signal") { return :refused }
-    @received.push((entry, kind))
-    @deliver(id.pid, kind)
-    :sent
-  }
-}
-
-fn Table.deliver(edit self, pid: Int, kind: unix.SignalKind) {
-  edit entry = @entries[pid]
-  if kind is :stop and not entry.is_paused and not entry.is_blocked and entry.pauses_in is none {
-    entry.pauses_in = Int(entry.lag)
-  }
-
-  if kind is :cont {
-    entry.is_paused = false
-    entry.pauses_in = none
-  }
-
-  if kind is :term and not entry.ignores_term { entry.has_term = true }
-  if kind is :kill or (entry.has_term and not entry.is_paused and not entry.masks_term) {
-    @remove(pid)
-  }
-}
-
-with Processes = Table {}
-
-const here = Scope { boot_id: "boot-1", init_start_time: none }
-const job = ProcessId { pid: 2, start_time: 1 }
-
-fn add_job(ignores_term: Bool = false) { Processes.add(2, 1, 2, true, ignores_term) }
-
-fn pids_sent(kind: unix.SignalKind) -> List<Int> {
-  Processes.received.filter(((_, sent)) => sent == kind).map(((entry, _)) => Int(entry.seen.id.pid))
-}
+with Processes = Table.new()
 
 test "no stranger is signaled, however pids are reused" (events: List<Event>, ignores_term: Bool) {
-  add_job(ignores_term)
+  Processes.add_job(ignores_term)
   Processes.events = events
   stop_job(job, here, 100ms)
   expect Processes.received.all(((entry, _)) => entry.is_ours)
@@ -273,21 +15,21 @@ test "no stranger is signaled, however pids are reused" (events: List<Event>, ig
 }
 
 test "strangers who take over the job's pid and session at any moment are spared" {
-  add_job(ignores_term: true)
+  Processes.add_job(ignores_term: true)
   Processes.events = [Event.strangers_take_over(2)] + List.filled(each(0..30), Event.nothing)
   stop_job(job, here, 1s)
   expect Processes.received.all(((entry, _)) => entry.is_ours)
 }
 
 test "the job's session and its descendants in other sessions are stopped, and nothing else" {
-  add_job()
+  Processes.add_job()
   Processes.add(3, parent: 1, session: 2, is_ours: true)
   Processes.add(4, parent: 3, session: 4, is_ours: true)
   Processes.add(5, parent: 1, session: 4, is_ours: true, ignores_term: true)
   Processes.add(6, parent: 1, session: 6, is_ours: false)
   began = Clock.monotonic()
   stop_job(job, here, 30s)
-  expect pids_sent(:term).sorted() == [2, 3, 4, 5] and pids_sent(:kill) == [5]
+  expect Processes.pids_sent(:term).sorted() == [2, 3, 4, 5] and Processes.pids_sent(:kill) == [5]
   expect 30s <= Clock.monotonic() - began < 31s
 }
 
@@ -299,14 +41,14 @@ fn add_descendants(first: Pid, last: Pid) {
 }
 
 test "twelve generations, each in its own session, are all stopped" {
-  add_job()
+  Processes.add_job()
   add_descendants(10, 21)
   stop_job(job, here, 1s)
   expect Processes.entries.keys() == []
 }
 
 test "a child that exits during the search doesn't end it early" {
-  add_job()
+  Processes.add_job()
   Processes.add(3, parent: 2, session: 2, is_ours: true)
   add_descendants(10, 12)
   Processes.events = [Event.exit(3)] + List.filled(each(0..40), Event.nothing)
@@ -315,7 +57,7 @@ test "a child that exits during the search doesn't end it early" {
 }
 
 test "generations that are born just as the search begins are stopped too" {
-  add_job()
+  Processes.add_job()
   add_descendants(10, 14)
   Processes.pids.answer_next(:listed([2]))
   stop_job(job, here, 1s)
@@ -353,8 +95,8 @@ test "all of a job's relatives are stopped, whoever else comes and goes" (
   events: List<Event>,
 ) {
   set_time_limit(120s)
-  add_job()
-  for pid in 3..=5 { Processes.fork(2, pid) }
+  Processes.add_job()
+  for pid in 3..=5 { Processes.fork(parent: 2, child: pid) }
   add_relatives(relatives)
 
   // If the job exits by itself, it cuts their tie before any cancel can see it.
@@ -365,14 +107,14 @@ test "all of a job's relatives are stopped, whoever else comes and goes" (
 }
 
 test "a matching process in another boot or container isn't signaled" {
-  add_job()
+  Processes.add_job()
   elsewhere = each(Scope { ..here, boot_id: "boot-0" }, Scope { ..here, init_start_time: 7 })
   expect stop_job(job, elsewhere, 0s) fails _
   expect Processes.received.is_empty()
 }
 
 test "a job that can't be killed is reported" {
-  add_job()
+  Processes.add_job()
   Processes.is_unkillable = true
   expect stop_job(job, here, 1s) fails _
 }
@@ -388,14 +130,14 @@ fn try_to_stop(grace: Duration) -> Bool {
 
 // Once the job's own process has gone, nothing would lead a second cancel to its child.
 test "whichever read of /proc fails, a stop that has begun goes on to kill the job's child" {
-  add_job()
+  Processes.add_job()
   add_stubborn_child()
   is_stopped = simulate(only: [:error], () => try_to_stop(grace: 100ms))
   if is_stopped or not Processes.received.is_empty() { expect Processes.entries.is_empty() }
 }
 
 test "a known child that /proc comes to hide is killed, or else reported" {
-  add_job()
+  Processes.add_job()
   add_stubborn_child()
   is_unkillable = each(false, true)
   (is_stopped, _) = tasks.all(
@@ -411,27 +153,25 @@ test "a known child that /proc comes to hide is killed, or else reported" {
 }
 
 test "a known member that one scan misses isn't forgotten" {
-  add_job()
+  Processes.add_job()
   leader = Member { seen: Processes.entries[2].seen, is_relative: true }
   Processes.pids.answer_next(:listed([]))
   expect survey([leader], none).members == [leader]
 }
 
 test "a job that /proc hides isn't reported as stopped" {
-  add_job()
+  Processes.add_job()
   Processes.hidden_pid = 2
   expect stop_job(job, here, 1s) fails _
 }
 
 test "a stranger that /proc hides doesn't get in the way" {
-  add_job()
+  Processes.add_job()
   Processes.add(6, parent: 1, session: 6, is_ours: false)
   Processes.hidden_pid = 6
   stop_job(job, here, 1s)
-  expect pids_sent(:term) == [2]
+  expect Processes.pids_sent(:term) == [2]
 }
-
-const our_mark = "m1"
 
 test "a stranger who takes a marked process's pid at any moment is spared" {
   Processes.add(3, parent: 1, session: 3, is_ours: true, ignores_term: true, mark: our_mark)
@@ -446,7 +186,17 @@ test "however processes come and go, no marked one is left, and no stranger is s
   ignores_term: Bool,
 ) {
   Processes.add(2, parent: 1, session: 2, is_ours: false, mark: "another")
-  for pid in 3..=4 { Processes.add(pid, 2, 2, true, ignores_term, our_mark) }
+  for pid in 3..=4 {
+    Processes.add(
+      pid,
+      parent: 2,
+      session: 2,
+      is_ours: true,
+      ignores_term: ignores_term,
+      mark: our_mark,
+    )
+  }
+
   Processes.events = events
   stop_job(none, here, 100ms, our_mark)
   expect Processes.received.all(((entry, _)) => entry.is_ours)
@@ -454,7 +204,7 @@ test "however processes come and go, no marked one is left, and no stranger is s
 }
 
 test "a marked process leads to its descendants, and only the job's relatives to their sessions" {
-  add_job()
+  Processes.add_job()
   Processes.add(3, parent: 2, session: 3, is_ours: true, mark: our_mark)
   Processes.add(4, parent: 3, session: 4, is_ours: true, mark: our_mark)
   Processes.add(5, parent: 1, session: 4, is_ours: true)
@@ -466,7 +216,8 @@ test "a marked process leads to its descendants, and only the job's relatives to
   Processes.add(14, parent: 1, session: 11, is_ours: false)
   began = Clock.monotonic()
   stop_job(job, here, 30s, our_mark)
-  expect pids_sent(:term).sorted() == [2, 3, 4, 5, 10, 11, 12] and pids_sent(:kill) == [12]
+  expect Processes.pids_sent(:term).sorted() == [2, 3, 4, 5, 10, 11, 12]
+    and Processes.pids_sent(:kill) == [12]
   expect 30s <= Clock.monotonic() - began < 31s
 }
 
@@ -481,7 +232,7 @@ test "whichever read or signal fails, a stop succeeds only once the marked proce
 }
 
 test "a process that can never be read fails the search, but doesn't save the job" {
-  add_job()
+  Processes.add_job()
   Processes.add(6, parent: 1, session: 6, is_ours: false)
   Processes.changing_pid = 6
   expect stop_job(job, here, 0s, our_mark) fails _
@@ -512,7 +263,14 @@ type Workers = List<Worker> where 1 <= it.size <= 8
 fn add_workers(workers: Workers, ignores_term: Bool) -> ProcessId {
   for at, worker in workers {
     parent = if at == 0 { 1 } else { 10 + Int(worker.parent) % at }
-    Processes.add(10 + at, parent, 10, true, ignores_term, our_mark)
+    Processes.add(
+      10 + at,
+      parent,
+      session: 10,
+      is_ours: true,
+      ignores_term: ignores_term,
+      mark: our_mark,
+    )
     edit entry = Processes.entries[10 + at]
     entry.awaits = 10 + Int(worker.awaits) % workers.size
     entry.has_job_control = worker.has_job_control
@@ -535,12 +293,12 @@ test "whoever awaits whom, and in whatever order they're listed, nobody sees ano
 }
 
 test "a process that can't pause hardly delays the cancel" {
-  add_job()
-  Processes.fork(2, 3)
+  Processes.add_job()
+  Processes.fork(parent: 2, child: 3)
   Processes.entries[2].is_blocked = true
   began = Clock.monotonic()
   stop_job(job, here, 30s)
-  expect pids_sent(:term).sorted() == [2, 3] and Clock.monotonic() - began < 300ms
+  expect Processes.pids_sent(:term).sorted() == [2, 3] and Clock.monotonic() - began < 300ms
 }
 
 test "each process that was started before the job was told to stop gets one SIGTERM, and no other" (
@@ -555,35 +313,35 @@ test "each process that was started before the job was told to stop gets one SIG
   }
 
   stop_job(if is_leftover { none } else { leader }, here, 1s, our_mark)
-  expect pids_sent(:term).sorted() == (first_pids + Processes.early_steps).sorted()
+  expect Processes.pids_sent(:term).sorted() == (first_pids + Processes.early_steps).sorted()
   expect Processes.set_off == [] and Processes.entries.is_empty()
 }
 
 test "a shell that's about to start a step either doesn't, or the step gets SIGTERM" {
-  add_job()
+  Processes.add_job()
   Processes.entries[2].is_shell = true
   moment = each(0..40)
   Processes.entries[2].starts_step_at = moment
   stop_job(job, here, 1s)
-  expect pids_sent(:kill) == [] and Processes.entries.is_empty()
+  expect Processes.pids_sent(:kill) == [] and Processes.entries.is_empty()
 }
 
 test "a process that always masks SIGTERM hardly delays the cancel" {
-  add_job()
-  Processes.fork(2, 3)
+  Processes.add_job()
+  Processes.fork(parent: 2, child: 3)
   Processes.entries[2].masks_term = true
   began = Clock.monotonic()
   stop_job(job, here, 0s)
-  expect pids_sent(:term).sorted() == [2, 3] and Clock.monotonic() - began < 500ms
+  expect Processes.pids_sent(:term).sorted() == [2, 3] and Clock.monotonic() - began < 500ms
 }
 
 test "whenever a stop is interrupted, it leaves nothing paused, and tells all to stop or none" {
-  add_job(ignores_term: true)
-  for pid in 3..=5 { Processes.fork(pid - 1, pid) }
+  Processes.add_job(ignores_term: true)
+  for pid in 3..=5 { Processes.fork(parent: pid - 1, child: pid) }
   delay = Duration.from_ms(each(0..90))
   tasks.cancel_when(() => stop_job(job, here, 50ms), () => { _ = tasks.sleep(delay) }) catch _ {}
   expect Processes.entries.all((_, entry) => not entry.is_paused and entry.pauses_in is none)
-  expect pids_sent(:term).size is 0 | 4
+  expect Processes.pids_sent(:term).size is 0 | 4
 }
 
 type Delay = Int where 0 <= it <= 30
@@ -607,7 +365,7 @@ test "whenever a start returns 0, and however slowly, its run is left running" (
 }
 
 test "a keeper that one of the job's processes has adopted is stopped, and so is its job" {
-  add_job()
+  Processes.add_job()
   Processes.add(
     inner_keeper_pid,
     parent: 2,
@@ -618,11 +376,11 @@ test "a keeper that one of the job's processes has adopted is stopped, and so is
   Processes.entries[inner_keeper_pid].launcher = launcher_pid
   Processes.add(inner_job_pid, parent: inner_keeper_pid, session: inner_job_pid, is_ours: true)
   stop_job(job, here, 1s, our_mark)
-  expect pids_sent(:term).size == 3 and pids_sent(:kill) == [inner_keeper_pid]
+  expect Processes.pids_sent(:term).size == 3 and Processes.pids_sent(:kill) == [inner_keeper_pid]
 }
 
 test "a job that passes for another run's keeper isn't reported as stopped" {
-  add_job()
+  Processes.add_job()
   Processes.entries[2].launcher = 1
   mark = each<Text?>(none, our_mark)
   expect stop_job(job, here, 1s, mark) fails _
