@@ -1,23 +1,93 @@
-// Cancels runs that have left processes behind, on the simulated machine.
+// Cancels runs at each stage, on the simulated machine.
 import tasks
-import server/scenarios { read_file, run_command, start_command, wait }
+import unix
+import server/scenarios { CommandResult, read_file, run_command, start_command, wait }
 import ./machine {
-  SceneProcesses, Stopper, Stray, block_ending, first_stray_pid, headline, job_process,
-  keeper_process, on_machine, receipt, start_job, unblock_ending,
+  SceneProcesses, Stage, Stopper, Stray, block_ending, first_stray_pid, headline, job_child,
+  job_process, keeper_process, on_machine, receipt, start_job, start_run, unblock_ending,
 }
 import ./processes { Processes }
 
 with scenarios, Processes = SceneProcesses {}
 
-type Stage = running | orphaned | abandoned | finished
+test "a cancel stops the job, and the keeper records it" {
+  on_machine(() => {
+    start_job("say=begun sleep=3600 touch=late")
+    wait(1s)
+    stdout = "finished: canceled, the job was killed by signal 15 (SIGTERM)\n"
+    results = tasks.map_index(2, _ => run_command("cancel q3"))
+    expect results.all(result => result == CommandResult { stdout })
+    wait(2h)
+    expect run_command("wait q3").exit_code == 1
+    expect read_file("q3/output") == "begun\n" and read_file("late") is none
+  })
+}
 
-fn start_run(stage: Stage) {
-  start_job(if stage is :finished { "say=done" } else { "sleep=3600" })
-  if stage is :orphaned | :abandoned { keeper_process().signal(:kill) }
-  wait(1s)
-  if stage is :abandoned { job_process().signal(:kill) }
-  wait(1s)
-  expect headline().starts_with(stage.name)
+test "a cancel doesn't change the ending of a run that has finished" {
+  on_machine(() => {
+    start_job("say=done")
+    wait(1s)
+    expect run_command("cancel q3") == CommandResult { stdout: "finished: succeeded\n" }
+  })
+}
+
+test "a cancel doesn't change an ending that's waiting to be saved" {
+  on_machine(() => {
+    start_job("sleep=1")
+    block_ending()
+    wait(5s)
+    canceler = start_command("cancel q3")
+    wait(5s)
+    unblock_ending()
+    expect canceler.wait_for_exit(5s) == 0 and canceler.stdout() == "finished: succeeded\n"
+  })
+}
+
+test "an ending with no survivors has just the fields that older builds know" {
+  on_machine(() => {
+    start_job("sleep=3600")
+    expect run_command("cancel q3").exit_code == 0
+    expect read_file("q3/ending.json") is some(ending) and not ending.contains("survivors")
+  })
+}
+
+// At a shutdown both get SIGTERM at once, and a job that cleans up may exit with 0.
+test "a SIGTERM that the keeper hasn't read when the job exits still counts as a cancel" {
+  on_machine(() => {
+    start_job("sleep=10")
+    keeper_process().signal(:stop)
+    wait(1s)
+    for signal in [unix.SignalKind.hup, :int, :term] { keeper_process().signal(signal) }
+    wait(20s)
+    simulate(only: [], () => {
+      keeper_process().signal(:cont)
+      wait(1m)
+    })
+
+    expect headline() == "finished: canceled, the job exited with code 0"
+  })
+}
+
+test "a cancel stops an orphan, but invents no ending" {
+  on_machine(() => {
+    start_job("sleep=3600")
+    keeper_process().signal(:kill)
+    wait(1s)
+    expect run_command("cancel q3").exit_code == 0
+    expect job_process().exit_code() is not none and headline().starts_with("abandoned")
+  })
+}
+
+test "a cancel signals nothing that belongs to another boot" {
+  on_machine(() => {
+    start_job("sleep=3600")
+    Processes.boot_count += 1
+    expect run_command("cancel q3").exit_code == 2  // The lock is held, as if over a network.
+    keeper_process().signal(:kill)
+    wait(1s)
+    expect run_command("cancel q3").stdout.starts_with("lost")
+    expect job_process().exit_code() is none
+  })
 }
 
 type Owner = this_run | another_run | nobody
@@ -106,5 +176,85 @@ test "leftovers are stopped at once, even while the keeper can't save the ending
     expect canceler.wait_for_exit(45s) == 3
     unblock_ending()
     expect run_command("wait q3").exit_code == 0
+  })
+}
+
+test "a cancel fails if the keeper can't be signaled" {
+  on_machine(() => {
+    start_job("sleep=3600")
+    Processes.signal.answer_next(:refused)
+    expect run_command("cancel q3").exit_code == 2 and headline().starts_with("running")
+  })
+}
+
+test "a cancel that the keeper can't carry out is reported, and can be repeated" {
+  on_machine(() => {
+    start_job("sleep=3600")
+    Processes.pids.answer_next(:failed(io.Error { path: "/proc", reason: :too_many }))
+    first = run_command("cancel q3")
+    expect first.exit_code == 2 and first.stderr.contains("keeper.log")
+    expect (read_file("q3/keeper.log") else "").contains("the job wasn't stopped")
+    expect run_command("cancel q3").stdout.starts_with("finished: canceled")
+  })
+}
+
+test "a cancel that leaves a child running says so, now and later" {
+  on_machine(() => {
+    start_job("sleep=3600")
+    Processes.unkillable = job_child()
+    line = "finished: canceled, the job was killed by signal 15 (SIGTERM), but some of its processes may still be running"
+    for _ in 0..2 {
+      expect run_command("cancel q3") == CommandResult { exit_code: 1, stdout: "{line}\n" }
+    }
+
+    expect headline() == line
+  })
+}
+
+test "whichever read or signal fails, a cancel exits with 0 only once the job has gone" {
+  on_machine(() => {
+    start_run(each(Stage.running, :orphaned))
+    first = simulate(only: [:error], () => run_command("cancel q3"))
+    if first.exit_code == 0 { expect job_process().exit_code() is not none }
+
+    expect run_command("cancel q3").exit_code == 0 and job_process().exit_code() is not none
+  })
+}
+
+test "whatever fails during a cancel, the run isn't a success, and a second cancel ends it" {
+  on_machine(() => {
+    start_job("say=one sleep=86400")
+    _ = simulate(() => run_command("cancel q3"))
+    second = run_command("cancel q3")
+    expect job_process().exit_code() is not none
+    if second.stdout.contains("may still be running") {
+      // The job has gone, but the keeper's last try at stopping it couldn't read /proc.
+      expect second.exit_code == 1
+      log = read_file("q3/keeper.log") else ""
+      expect log.contains("the job wasn't stopped") and log.contains("/proc")
+    } else {
+      expect second.exit_code == 0
+    }
+
+    expect run_command("status q3").exit_code is 1 | 5
+  })
+}
+
+test "a keeper that loses /proc once it has sent SIGTERM warns of survivors" {
+  on_machine(() => {
+    start_job("say=one sleep=86400")
+    first = simulate(replay: "outage(Processes.pids, 6, 300s)", () => run_command("cancel q3"))
+    expect first.exit_code == 2
+    second = run_command("cancel q3")
+    expect second.exit_code == 1 and second.stdout.contains("may still be running")
+  })
+}
+
+test "so does one whose only try fails just as the job exits by itself" {
+  on_machine(() => {
+    start_job("say=one sleep=86400")
+    faults = "error(Stdout.write_unbuffered, 1, failed(other)), error(boot_id, 5)"
+    report = simulate(replay: faults, () => run_command("cancel q3"))
+    expect report.exit_code == 1 and report.stdout.contains("may still be running")
   })
 }

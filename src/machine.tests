@@ -5,7 +5,7 @@ import json
 import sim
 import tasks
 import unix
-import server/scenarios { HostProcess, main_host, process_with_pid, read_file, run_command }
+import server/scenarios { HostProcess, main_host, process_with_pid, read_file, run_command, wait }
 import ./keeper
 import ./main
 import ./processes { Processes, Sighting }
@@ -146,6 +146,19 @@ pub fn job_process() -> HostProcess { process_with_pid(receipt().job.pid) }
 
 // The first line of q3's status.
 pub fn headline() -> Text { copy run_command("status q3").stdout.cut('\n').0 }
+
+pub type Stage = running | orphaned | abandoned | finished
+
+// Brings q3 to this stage. Left alone, an unfinished job would outlast any test.
+pub fn start_run(stage: Stage) {
+  start_job(if stage is :finished { "say=done" } else { "say=one sleep=86400" })
+  wait(5s)
+  if stage is :orphaned | :abandoned { keeper_process().signal(:kill) }
+  wait(1s)
+  if stage is :abandoned { job_process().signal(:kill) }
+  wait(1s)
+  expect headline().starts_with(stage.name)
+}
 
 // A child of q3's job that doesn't have its output open. The scene never gets as far as its pid.
 pub fn job_child() -> Sighting {
