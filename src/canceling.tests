@@ -243,18 +243,27 @@ test "whatever fails during a cancel, the run isn't a success, and a second canc
 test "a keeper that loses /proc once it has sent SIGTERM warns of survivors" {
   on_machine(() => {
     start_job("say=one sleep=86400")
+
+    // The keeper lists /proc three times to gather the job, and twice more while it's paused. So
+    // the sixth listing is the first after SIGTERM. The outage outlasts the keeper's tries.
     first = simulate(replay: "outage(Processes.pids, 6, 300s)", () => run_command("cancel q3"))
-    expect first.exit_code == 2
+    expect first.exit_code == 2 and Processes.terminated.has(receipt().job.pid)
     second = run_command("cancel q3")
     expect second.exit_code == 1 and second.stdout.contains("may still be running")
   })
 }
 
-test "so does one whose only try fails just as the job exits by itself" {
+test "a keeper whose only try fails, just as the job exits by itself, warns of survivors" {
   on_machine(() => {
     start_job("say=one sleep=86400")
+
+    // The first write is the job's, which exits with 141 when that fails. The command reads the
+    // boot's identifier four times before the keeper does, so the fifth read begins the keeper's
+    // try.
     faults = "error(Stdout.write_unbuffered, 1, failed(other)), error(boot_id, 5)"
     report = simulate(replay: faults, () => run_command("cancel q3"))
     expect report.exit_code == 1 and report.stdout.contains("may still be running")
+    expect report.stdout.contains("code 141")
+    expect (read_file("q3/keeper.log") else "").contains("the job wasn't stopped")
   })
 }

@@ -38,7 +38,7 @@ fn with_old_run(scene: fn()) {
   scenarios.run(main, autostart: false, files: files, scene)
 }
 
-fn expect_status(exit_code: Int, beginning: Str) {
+fn expect_status_begins(exit_code: Int, beginning: Str) {
   status = run_command("status q3")
   expect status.exit_code == exit_code and status.stdout.starts_with(beginning)
 }
@@ -80,29 +80,32 @@ test "status shows a receipt's limit after the output" {
 test "status gives the true ending of a run that didn't succeed" {
   with_old_run(() => {
     write_ending(`{"code":137}`)
-    expect_status(1, "finished: failed, the job exited with code 137\n")
+    expect_status_begins(1, "finished: failed, the job exited with code 137\n")
     write_ending(`{"signal":9}`)
-    expect_status(1, "finished: failed, the job was killed by signal 9 (SIGKILL)\n")
+    expect_status_begins(1, "finished: failed, the job was killed by signal 9 (SIGKILL)\n")
     write_ending(`{"code":0}`, was_canceled: true)
-    expect_status(1, "finished: canceled, the job exited with code 0\n")
+    expect_status_begins(1, "finished: canceled, the job exited with code 0\n")
     write_ending(`{"code":0}`, is_output_complete: false)
-    expect_status(1, "finished: failed, the job exited with code 0, and the end of its output may")
+    expect_status_begins(
+      1,
+      "finished: failed, the job exited with code 0, and the end of its output may",
+    )
   })
 }
 
 test "with no ending, the start time and the boot decide" {
   with_old_run(() => {
-    expect_status(5, "abandoned:")
+    expect_status_begins(5, "abandoned:")
     write_process(start_time: 500)
-    expect_status(4, "orphaned:")
+    expect_status_begins(4, "orphaned:")
     write_process(start_time: 501)
-    expect_status(5, "abandoned:")
+    expect_status_begins(5, "abandoned:")
 
     write_process(start_time: 500)
     write_file("/proc/1/stat", stat_line(pid: 1, name: "init"))
-    expect_status(7, "unreachable:")
+    expect_status_begins(7, "unreachable:")
     write_file("/proc/sys/kernel/random/boot_id", "boot-2\n")
-    expect_status(6, "lost:")
+    expect_status_begins(6, "lost:")
   })
 }
 
@@ -144,12 +147,12 @@ test "whichever file operation fails, a live orphan isn't given up for gone" {
 test "an orphan that /proc hides is unreachable, and its output and ending can still be read" {
   with_old_run(() => {
     Process.live_pids = [77]
-    expect_status(7, "unreachable:")
+    expect_status_begins(7, "unreachable:")
     expect run_command("cancel q3").exit_code == 7
     expect run_command("follow q3") is CommandResult { exit_code: 7, stdout: "hello\n", .. }
     expect run_command("read q3") == CommandResult { stdout: "hello\n" }
     write_ending(`{"code":0}`)
-    expect_status(0, "finished: succeeded")
+    expect_status_begins(0, "finished: succeeded")
   })
 }
 

@@ -34,7 +34,7 @@ test "a job that prints no more than its limit succeeds" {
 }
 
 // NOTES.md's rule 2.
-test "one that prints more isn't a success, since some of its output wasn't saved" {
+test "a job that prints more than its limit isn't a success, since some of its output wasn't saved" {
   on_machine(() => {
     start_limited(each("4", "7"), "say=one sleep=5 say=two")
     line =
@@ -54,7 +54,7 @@ test "a job that has passed its limit can be canceled" {
   })
 }
 
-fn expect_status(exit_code: Int, last_lines: Str) {
+fn expect_status_ends(exit_code: Int, last_lines: Str) {
   status = run_command("status q3")
   expect status.exit_code == exit_code and status.stdout.ends_with(last_lines)
 }
@@ -63,27 +63,27 @@ test "status says that the limit is reached once the spool has that many bytes" 
   on_machine(() => {
     start_limited("8", "say=one sleep=10 say=two sleep=10")
     wait(5s)
-    expect_status(3, "output:  4 bytes\nlimit:   8 bytes\n")
+    expect_status_ends(3, "output:  4 bytes\nlimit:   8 bytes\n")
     wait(10s)
-    expect_status(3, "output:  8 bytes\nlimit:   8 bytes, reached\n")
+    expect_status_ends(3, "output:  8 bytes\nlimit:   8 bytes, reached\n")
     wait(10s)
-    expect_status(0, "output:  8 bytes\nlimit:   8 bytes, reached\n")
+    expect_status_ends(0, "output:  8 bytes\nlimit:   8 bytes, reached\n")
   })
 }
 
-test "it shows the limit of a run that's orphaned, abandoned or lost" {
+test "status shows the limit of a run that's orphaned, abandoned or lost" {
   on_machine(() => {
     last_lines = "output:  1 byte\nlimit:   1 byte, reached\n"
     start_limited("1", "say=one sleep=60")
     wait(5s)
     keeper_process().signal(:kill)
     wait(1s)
-    expect_status(4, last_lines)
+    expect_status_ends(4, last_lines)
     wait(1m)
-    expect_status(5, last_lines)
+    expect_status_ends(5, last_lines)
     power_loss()
     Processes.boot_count += 1
-    expect_status(6, last_lines)
+    expect_status_ends(6, last_lines)
   })
 }
 
