@@ -21,8 +21,7 @@ expect_gone kept.pids
 
 later start --grace 500ms orphan sh tree orphan.pids
 eventually has_lines orphan.pids 4
-kill -KILL "$(pid_of orphan keeper)"
-eventually has_state orphan orphaned
+make_orphan orphan
 expect_exit 0 later cancel orphan
 expect_text out 'abandoned:'
 expect_gone orphan.pids

@@ -3,7 +3,6 @@
 set -eu
 . "$(dirname "$0")/helpers.sh"
 
-expect_out() { printf "$1" | cmp - out || fail "expected '$1', but got: $(cat out)"; }
 offset_of() { cat "$1/bookmarks/$2/offset" 2> /dev/null || echo 0; }
 
 # Reads one byte, makes the file $1.stalled, and reads the rest once the file $1 exists.

@@ -16,6 +16,9 @@ expect_exit() {
 
 expect_text() { grep -qF -- "$2" "$1" || fail "expected '$2' in $1, but got: $(cat "$1")"; }
 
+# Checks the whole of the file out, against a format for printf.
+expect_out() { printf "$1" | cmp - out || fail "expected '$1', but got: $(cat out)"; }
+
 # Repeats a command until it succeeds, for up to 30 seconds.
 eventually() {
   for _ in $(seq 600); do
@@ -31,6 +34,12 @@ has_state() { later status "$1" | grep -q "^$2:"; }
 pid_of() { sed "s/.*\"$2\":{\"pid\":\([0-9]*\).*/\1/" "$1/receipt.json"; }
 
 mark_of() { sed 's/.*"mark":"\([^"]*\)".*/\1/' "$1/receipt.json"; }
+
+# Kills a run's keeper, and waits until the run is orphaned.
+make_orphan() {
+  kill -KILL "$(pid_of "$1" keeper)"
+  eventually has_state "$1" orphaned
+}
 
 # A job for `sh -c` that waits until the file named by its first argument exists.
 await_file='for _ in $(seq 1200); do [ -e "$0" ] && break; sleep 0.05; done'

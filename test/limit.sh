@@ -3,7 +3,6 @@
 set -eu
 . "$(dirname "$0")/helpers.sh"
 
-expect_out() { printf "$1" | cmp - out || fail "expected '$1', but got: $(cat out)"; }
 has_reached() { later status "$1" | grep -q ', reached$'; }
 
 # Both streams count, the cut may fall inside a line, and later writes still succeed.

@@ -28,8 +28,7 @@ expect_gone daemon.pid
 # An orphan's cancel is interrupted during the grace period, and repeated.
 later start --grace 3s twice sh -c 'sh -c "$0" & wait' 'trap "" TERM; echo $$ > stubborn.pid; exec sleep 60'
 eventually test -s stubborn.pid
-kill -KILL "$(pid_of twice keeper)"
-eventually has_state twice orphaned
+make_orphan twice
 "$PROGRAM" cancel twice > /dev/null &
 eventually has_state twice abandoned
 kill -KILL $! 2> /dev/null || true
@@ -63,13 +62,6 @@ for change in 's/"init_start_time":[a-z0-9]*/"init_start_time":-1/' 's/,"mark":"
 done
 expect_exit 0 later cancel older
 expect_gone older.pid
-
-# A run that a job starts is its own.
-later start outer sh -c '"$PROGRAM" start inner sleep 60; echo ready; sleep 60'
-eventually grep -q ready outer/output
-expect_exit 0 later cancel outer
-expect_exit 3 later wait inner --timeout 300ms
-expect_exit 0 later cancel inner
 
 # A leftover cancels its own run. That cancel has the mark too, and still gets as far as SIGKILL.
 leave inside '(trap "" TERM; exec sh sleeper inside.pid) & sh -c '"'$await_file'"' go; "$PROGRAM" cancel inside > inside.out'

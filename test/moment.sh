@@ -27,8 +27,7 @@ expect_canceled kept up
 later start orphan sh -c 'exec sh pipeline orphan > orphan.out'
 later start leftover sh -c 'sh pipeline leftover > leftover.out 2>&1 &'
 eventually test -s orphan.out -a -s leftover.out
-kill -KILL "$(pid_of orphan keeper)"
-eventually has_state orphan orphaned
+make_orphan orphan
 expect_exit 0 later wait leftover
 for run in orphan leftover; do
   expect_exit 0 later cancel $run
@@ -97,8 +96,7 @@ done
 
 # An orphan that becomes its own cancel doesn't pause itself.
 later start own sh -c "$await_file"'; sleep 50 & echo $! > child.pid; exec "$PROGRAM" cancel own' go
-kill -KILL "$(pid_of own keeper)"
-eventually has_state own orphaned
+make_orphan own
 touch go
 expect_exit 5 later wait own --timeout 20s
 expect_exit 0 later cancel own

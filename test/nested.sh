@@ -1,7 +1,14 @@
 #!/bin/sh
-# Cancels real jobs that are in the middle of starting runs of their own.
+# Cancels real jobs that have started runs of their own, or are in the middle of that.
 set -eu
 . "$(dirname "$0")/helpers.sh"
+
+# A run that a job starts is its own.
+later start outer sh -c '"$PROGRAM" start inner sleep 60; echo ready; sleep 60'
+eventually grep -q ready outer/output
+expect_exit 0 later cancel outer
+expect_exit 3 later wait inner --timeout 300ms
+expect_exit 0 later cancel inner
 
 # Starts a run, and holds its start up for half a second, as a busy disk would. The inner job waits
 # for the file `release`.
@@ -30,8 +37,7 @@ later start --grace 10s kept sh trapper of_kept
 later start --grace 10s orphan sh -c 'exec sh trapper of_orphan > /dev/null 2>&1'
 later start --grace 10s leftover sh -c 'sh trapper of_leftover > /dev/null 2>&1 &'
 eventually test -e of_kept.ready -a -e of_orphan.ready -a -e of_leftover.ready
-kill -KILL "$(pid_of orphan keeper)"
-eventually has_state orphan orphaned
+make_orphan orphan
 expect_exit 0 later wait leftover
 for run in kept orphan leftover; do expect_exit 0 later cancel $run; done
 

@@ -92,8 +92,7 @@ expect_exit 0 later wait race
 
 # A job that outlives its keeper is orphaned, and its exit with 0 is never called a success.
 later start orphan sh -c "$await_file" release
-kill -KILL "$(pid_of orphan keeper)"
-eventually has_state orphan orphaned
+make_orphan orphan
 touch release
 expect_exit 5 later wait orphan
 
