@@ -48,6 +48,17 @@ expect_exit 1 later wait polite
 expect_text out 'finished: canceled, the job exited with code 0'
 expect_text polite/output 'cleaned up'
 
+# A job that ignores SIGTERM keeps its name while it runs, and is killed after the grace period.
+expect_exit 0 later start --grace 200ms stubborn sh -c "trap '' TERM; echo up; exec sleep 60"
+expect_out ''
+expect_exit 2 later start stubborn true
+expect_text err exists
+eventually grep -q up stubborn/output
+expect_exit 3 later wait stubborn --timeout 2s
+expect_out 'running: its keeper is alive, and has recorded no ending yet\n'
+expect_exit 0 later cancel stubborn
+expect_out 'finished: canceled, the job was killed by signal 9 (SIGKILL)\n'
+
 # What a job has left behind can be canceled after the job itself has exited.
 later start leftover sh -c 'sleep 60 & echo $! > leftover.pids'
 eventually grep -q '^State:.Z' "/proc/$(pid_of leftover job)/status"

@@ -13,6 +13,12 @@ expect_text err 'code 3'
 expect_exit 0 later read a --last 2
 expect_out 'two\nth'
 
+# A job that passes its limit isn't a success, and its last lines are the last that were kept.
+later start --max-output 4 short sh -c 'echo one; echo two'
+expect_exit 1 later follow short --last 5 --timeout 30s
+expect_out 'one\n'
+expect_text err missing
+
 for size in 0 1.5M 10k 5MB ''; do
   expect_exit 2 later start --max-output "$size" b true
   expect_text err max-output

@@ -16,3 +16,8 @@ later read random --bookmark bo | head -c 10 > /dev/null
 if later read random --bookmark bo > /dev/full 2> err; then fail "lost output was called a success"; fi
 later read random --bookmark bo | cmp - written
 [ -z "$(later read random --bookmark bo)" ] || fail "a read repeated itself"
+
+# A bookmark's name can't lead out of the run's bookmarks.
+expect_exit 2 later read random -b ../a
+expect_out ''
+expect_text err slash

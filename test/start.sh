@@ -52,6 +52,8 @@ expect_text background/output late
 # A mistyped program is refused at once, and doesn't use up the folder's name.
 expect_exit 2 later start typo ./no-such-program
 expect_text err "can't run"
+expect_text err no-such-program
+expect_out ''
 expect_exit 2 later start typo
 [ ! -e typo ] || fail "a refused start made a folder"
 
