@@ -77,6 +77,12 @@ fn phase_after(waited: Duration, grace: Duration) -> Phase {
 
 // Returns once those who were told to stop have gone, along with any that they start meanwhile.
 fn see_off(told: [Member], job: ProcessId?, mark: Text?, grace: Duration) {
+  claim if succeeds {
+    every id: ProcessId {
+      not (has_process(told, id) or was_found(id)) or is_written_off(id)
+    }
+  }
+
   began = Clock.monotonic()
   var members = copy told, was_clear = false
   loop {
