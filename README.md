@@ -1,22 +1,25 @@
 # later
 
-Starts a long command away from your terminal, on Linux, and keeps its output and its true ending in a folder, for you to collect in a later session.
+`later` runs a long command away from your terminal, on Linux, so that it goes on when you log out or lose your connection. It keeps the command's output and its true ending in a folder, for you to collect in a later session. It never calls a job a success unless it saw that job succeed.
 
 Build it with `stet build -o later`, and put `later` on your PATH.
 
-    later start q3 sh -c 'echo begun; sleep 2; echo done'   # makes the folder q3, and returns at once
-    later status q3                # running: …
-    later read q3 --bookmark me    # begun
-    later wait q3 --timeout 1m     # finished: succeeded
-    later read q3 --bookmark me    # done
-    later read q3                  # all of it, and no bookmark moves
+## Starting a job, and collecting it
+Give `later start` the name of a new folder, and then your command. The command is the *job*, and the folder holds its *run*. This returns at once, and prints nothing:
 
-    later start --grace 30s q4 sleep 600
-    later cancel q4                # SIGTERM, and SIGKILL after the grace period (10s by default)
+    $ later start q3 sh -c 'echo begun; sleep 5; echo done'
 
-The folder must not exist yet, and options go before it. To forget a run that's over, remove its folder.
+You can close the terminal now. When you come back, go to the same working folder, wait for the ending, and read the output:
 
-`status` and `wait` print the state as their first word, and exit with its code. An error is 2. If the report can't be written, a 0 becomes 101.
+    $ later wait q3
+    finished: succeeded
+    $ later read q3
+    begun
+    done
+
+`later status q3` says how the run is doing without waiting, and `later wait q3 --timeout 1m` waits a minute at most. The options of `start` go before the folder's name. To forget a run that's over, remove its folder.
+
+`status` and `wait` print the run's state as their first word, and exit with its code. An error is 2. If the report can't be written, a 0 becomes 101. The *keeper* is the process that `start` leaves behind to look after the job.
 
 | State | Code | Meaning |
 |-|-|-|
@@ -28,19 +31,14 @@ The folder must not exist yet, and options go before it. To forget a run that's 
 | lost | 6 | The machine has restarted, and there's no ending |
 | unreachable | 7 | The keeper has died, and the job was started in another container, or /proc hides the process that has its pid |
 
-Each job gets the variable `LATER_RUN`, whose value is the run's *mark*. `cancel` stops the job, its session and its descendants, and also each process that was started with the mark, and that one's descendants. So it reaches daemons, and what a finished or abandoned run has left behind. A run that the job started with `later start` is its own, and is spared, even if it's started during the cancel.
+## Reading and following the output
+The job's output is saved in a file, its *spool*, which you can read while the job runs. A *bookmark* is a name of your choice, which remembers how far you've read.
 
-A cancel reaches all of those as if at one moment, by pausing them while it signals them. So the last stage of a pipeline doesn't take it for the end of its input, and a script doesn't go on to its next step. Each process gets one SIGTERM. One that catches or ignores it may do as it likes until the grace period ends, and a cleanup command that it then starts gets no SIGTERM.
-
-`cancel` exits with 0 once the run is finished, abandoned or lost, and no marked process is left. That doesn't mean that the job succeeded. It only looks for the mark in the run's own boot and container. If the keeper gave up on some of the job's processes, the first line says so from then on, and `cancel` exits with 1. Otherwise it exits with 2 if a process can't be stopped, or the search fails.
-
-Where systemd kills a user's processes at logout, it kills keepers too. There, use `loginctl enable-linger` and start runs under `systemd-run --user --scope`. NOTES.md has the finer rules.
-
-## Coming back to a running job
+    later read q3 --bookmark me       # what you haven't seen yet
+    later read q3 --last 20           # just the last 20 lines, and no bookmark moves
     later follow q3 -b me             # what you haven't seen yet, then the rest as it comes
-    later follow q3 --last 20         # the same from the last 20 lines, and no bookmark moves
+    later follow q3 -n 20             # the same from the last 20 lines
     later follow q3 --timeout 1m      # stops with what had been spooled after a minute
-    later read q3 -n 20               # just the last 20 lines
 
 `follow` lasts as long as `wait` would. Standard output gets only the job's bytes. Once they're all printed, it writes `wait`'s line to standard error, and exits with the code in the table above. Ctrl-C ends the follower, and the job goes on.
 
@@ -50,24 +48,55 @@ A follower keeps its bookmark's turn until it exits. So if yours is refused, the
 
 ## Keeping only the beginning of the output
     later start --max-output 1K q5 seq 100000
+    later wait q5                     # finished: failed, the job exited with code 0, and …
     later status q5                   # … limit:   1,024 bytes, reached
 
 The spool keeps exactly the first SIZE bytes of the job's two streams together, even if that ends in the middle of a line. The rest is thrown away, and the job runs on to its own end. `read`, `follow`, bookmarks and `--last` work on what was kept. SIZE is a whole number from 1 up, with an optional `K`, `M` or `G` for 1024, 1024² or 1024³ bytes. A run that the job starts doesn't inherit it.
 
 **A job that prints more than its limit isn't called a success,** even if it exits with 0, since some of its output wasn't saved. The first line still gives its exit code, and adds that the end of its output may be missing.
 
+## Canceling a job
+    $ later start --grace 30s q4 sleep 600
+    $ later cancel q4
+    finished: canceled, the job was killed by signal 15 (SIGTERM)
+
+`cancel` sends SIGTERM, and then SIGKILL to whatever is left after the grace period, which is 10 seconds by default.
+
+Each job gets the variable `LATER_RUN`, whose value is the run's *mark*. `cancel` stops the job, its session and its descendants, and also each process that was started with the mark, and that one's descendants. So it reaches daemons, and what a finished or abandoned run has left behind. A run that the job started with `later start` is its own, and is spared, even if it's started during the cancel.
+
+A cancel reaches all of those as if at one moment, by pausing them while it signals them. So the last stage of a pipeline doesn't take it for the end of its input, and a script doesn't go on to its next step. Each process gets one SIGTERM. One that catches or ignores it may do as it likes until the grace period ends, and a command that it then starts, as to clean up, gets no SIGTERM and has the rest of that period.
+
+`cancel` exits with 0 once the run is finished, abandoned or lost, and no marked process is left. That doesn't mean that the job succeeded. It only looks for the mark in the run's own boot and container. If the keeper gave up on some of the job's processes, the first line says so from then on, and `cancel` exits with 1. Otherwise it exits with 2 if a process can't be stopped, or the search fails.
+
 ## Limits
-- A follower with a bookmark waits for the disk each time it moves that. If a sync takes seconds, its output and its bookmark are that much later.
-- A process escapes a cancel if it has dropped or hidden `LATER_RUN`, and nothing else leads to it. `env -i` drops it. A program hides it by writing over its variables, as some do to set their title, or by keeping you from reading them, as under `sudo`.
-- A cancel waits 5 seconds at most for the processes to pause. One that it may not signal isn't paused, and can see the others go.
-- If a cancel is killed outright just as it has the processes paused, as by SIGKILL, they stay paused. Cancel the run again.
+These can catch you out when you start a job:
+- A job's output is a pipe, so many programs hold it back. A Python job's prints come late, and a cancel can lose them, unless it's run with `python3 -u`.
+- A script needs a `#!` line, and `start` doesn't check for one. Without it, the run fails with code 126.
+- The job leads a session, so `setsid COMMAND` as a job exits with 0 whatever COMMAND does.
+- A job that searches its working folder, like `grep -r ERROR .`, can feed on its own spool. Put the run's folder somewhere else.
+- Where systemd kills a user's processes at logout, it kills keepers too. There, use `loginctl enable-linger` and start runs under `systemd-run --user --scope`.
+
+These apply while it runs:
+- The keeper's command line includes the job's, so `pkill -f` matches both, and SIGUSR1 kills the keeper. To signal just the job, use the pid that `status` shows.
 - An orphan's next write gets SIGPIPE, which ends most jobs.
+- A follower with a bookmark waits for the disk each time it moves that. If a sync takes seconds, its output and its bookmark are that much later.
 - Containers are told apart by when their process 1 started. If two hide that, or started in the same hundredth of a second, an orphan in one looks abandoned from the other.
+
+These apply to a cancel:
+- A cancel, even of a succeeded run, stops a shared daemon that its job started, such as a tmux server.
 - A copy of a run's folder speaks for the same processes, so canceling the copy stops them.
 - If one of a job's processes adopts orphans, as `tini -s` does, the keeper of a run that's started below it becomes its child, and is canceled with it.
+- A process escapes a cancel if it has dropped or hidden `LATER_RUN`, and nothing else leads to it. `env -i` drops it. A program hides it by writing over its variables, as some do to set their title, or by keeping you from reading them, as under `sudo`.
+- Among thousands of processes, with many coming and going, a cancel can take 20 seconds or more, and may fail.
+- A cancel waits 5 seconds at most for the processes to pause. One that it may not signal isn't paused, and can see the others go.
+- If a cancel, or the keeper that carries it out, is killed outright just as it has the processes paused, as by SIGKILL, they stay paused. Cancel the run again.
+
+NOTES.md has the finer rules.
 
 ## How it works
 `start` leaves a *keeper* in a session of its own. The keeper locks `keeper.lock`, and writes `receipt.json`, with the mark, any limit on output, the boot's identifier and the pid and start time of itself and of the job. Only then does it let the job begin. It copies the job's output to `output`, and finally writes `ending.json`. Its own troubles go to `keeper.log`.
+
+To read the code, begin with src/main.stet, which has the commands. keeper.stet starts a run and keeps it, runs.stet works out its state, and reading.stet and following.stet print its output. canceling.stet decides what a cancel does in each state, surveys.stet finds the processes, and stopping.stet stops them. `stet prove` checks the claims, and `stet test --scripts` runs the tests.
 
 ## What's proved
 Each proof is about what one process does with the answers that the system gives it. None shows that a file survives a crash, that a lock keeps others out, or that nobody edits the run's folder. The proofs rule out wrong answers, but allow giving up. So it's only tested that a healthy run succeeds, and that commands do answer, and promptly. Parsing the command line and /proc is only tested too.
@@ -83,14 +112,14 @@ Each proof is about what one process does with the answers that the system gives
 - **When a cancel is done.** `cancel` exits with 0 only if the run is abandoned, lost, or finished with no warning of survivors. In the run's own boot and container, each process that its last search found with the run's mark must also have been seen gone. A canceled run's ending has that warning unless the keeper saw the job go, and every process that it found, apart from any that it took for another run's keeper. That the searches find them all is only tested, and NOTES.md says what they can miss.
 
 ## What's only tested
-- On a simulated machine: kills, power failures, full or failing disks, failed reads of /proc and refused signals at the steps of a start, a read, a follow and a cancel. Also failed reads during `status` and `wait`, and readers who share a bookmark.
-- On that machine too: marked processes at each stage of a run, passing troubles while the ending is saved, and a finished run without its empty files.
-- On a simulated disk, and with real processes: a spool that's cut while the job runs is noticed, and isn't filled up with zeros.
-- A spool that's removed, renamed, replaced or put back, in every order on the simulated machine, and a renamed run folder with real processes.
-- Against a model of the process table, in which pids are reused between any two calls: a cancel signals no stranger, and stops every marked process, and the job's relatives however deep they are. And once it has begun, a failed read doesn't make it leave a child behind.
-- Against that model too, for jobs of any shape: no process sees another being stopped, just those that were started in time get SIGTERM, an interrupted cancel leaves nothing paused, and a nested start of any speed is spared.
-- With real processes: canceled pipelines, shells with job control, jobs that keep starting steps, interrupted cancels, and starts that are made or cut short during a cancel.
-- With real processes, in test/: a terminal's hangup, racing starts, killed keepers, process trees, the mark that a job gets, daemons, leftovers, nested runs, and binary output that's read as it's written.
-- With real processes too: followers that are stalled, slow, killed or hung up on, a job that writes without pause, removed runs, a follower's memory, and `--last` on a sparse spool of a terabyte.
-- With a limit on output: faults at each step of a simulated run, a full disk and a cut spool. With real processes, binary output, a job that prints flat out, and a nested run.
-- A reboot, a container, a reused pid and a /proc that hides processes or their variables are played by editing the run's files or a fake /proc, and have never been tried for real.
+The tests in src/ run the program on a simulated machine, or against a model of the process table. The scripts in test/ run the built program with real processes.
+
+- **Starting.** On the simulated machine, a start meets kills, power failures, full or failing disks and failed reads of /proc at each of its steps. Real jobs outlive a terminal's hangup, and get their arguments and their mark. Real starts race each other, and have their keepers killed.
+- **The state and the ending.** On the simulated machine, reads fail during `status` and `wait`, passing troubles meet the ending as it's saved, and a finished run loses its empty files.
+- **The spool.** A spool that's cut while the job runs is noticed, and isn't filled up with zeros, both on a simulated disk and on a real one. A simulated spool is removed, renamed, replaced and put back in every order, and a real run's folder is renamed.
+- **The limit on output.** A simulated run that has a limit meets faults at each step, a full disk and a cut spool. Real jobs with a limit print binary output, print flat out, and start runs of their own.
+- **Reading and following.** Simulated reads and follows meet faults at each step, and share a bookmark. Real ones get binary output as it's written, and take the last lines of a sparse spool of a terabyte. Real followers are stalled, slowed, killed and hung up on, follow a job that writes without pause, lose their run's folder, and have their memory measured.
+- **Whom a cancel stops.** In the model, pids are reused between any two calls. A cancel still signals no stranger, and stops every marked process, and the job's relatives however deep they are. Once it has begun, a failed read doesn't make it leave a child behind. Simulated cancels meet marked processes at each stage of a run, and faults and refused signals at each step. Real ones stop process trees, daemons and leftovers.
+- **A cancel at one moment.** For jobs of any shape in the model, no process sees another being stopped, and just those that were started in time get SIGTERM. An interrupted cancel leaves nothing paused, and a nested start of any speed is spared. The scripts cancel real pipelines, shells with job control and jobs that keep starting steps. They also interrupt cancels, and make starts or cut them short during one.
+
+A reboot, a container, a reused pid and a /proc that hides processes or their variables are played by editing the run's files or a fake /proc. No test tries them for real.
