@@ -29,7 +29,7 @@
 - The job's standard output and standard error go to one spool, in the order that they were written.
 - Output is synced within about a second of a pause, or every second while it flows. A lost run is read only as far as `output.synced` says, with a warning if `output` has more.
 - While the disk is full, the keeper waits for room, which holds the job back, unless the spool has reached its limit. After any other disk error the job runs on, and the rest of its output is dropped. If the disk has lost its latest bytes, a read or a follower may print zeros in their place while it runs.
-- Output counts as lost if `output` is cut while the keeper is at work, or if the job has printed anything and `output` is found removed, renamed or replaced when the run ends. The job runs on. After a cut, the rest of its output is dropped, and once the run has ended, `read` refuses it as damaged. After a move, the keeper goes on writing to the same file, so one that's renamed back in time is whole. Renaming the run's folder is harmless, and other edits of `output` aren't looked for.
+- A run isn't a success if `output` is cut while the keeper is at work, or if the job has printed anything and `output` is found removed, renamed or replaced when the run ends. The job runs on. After a cut, the rest of its output is dropped, and once the run has ended, `read` refuses it as damaged. After a move, the keeper goes on writing to the same file, so one that's renamed back in time is whole. Renaming the run's folder is harmless, and other edits of `output` aren't looked for.
 - A job that prints exactly its `--max-output` limit can succeed, and `status` still says "reached". That word goes by the size on the `output:` line.
 - `--max-output` takes leading zeros and any number of digits, and `status` shows the exact number of bytes, however large.
 

@@ -158,8 +158,9 @@ fn Follower.watch(edit self, deadline: MonotonicTime) -> (State, Size) {
   ).1
 }
 
-// The other task of `watch` keeps track of the state, and cancels this one when the run is no
-// longer active. Until then, all that's in the spool counts as output, so this only needs its size.
+// The other task of `watch` keeps track of the state, and cancels this one when its wait is over.
+// Until then the run is active, so all that's in the spool counts as output, and only its size
+// matters.
 fn Follower.print_until_canceled(edit self) {
   claim if succeeds { has_printed_spool(old @at, @at) }
   claim before offsets.save(folder, file, offset) {
